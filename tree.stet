@@ -1,0 +1,215 @@
+// The category tree, and how it's built from a list of names.
+
+part of specificity
+
+// A category as the caller describes it. Only the root has no parent.
+pub data Category { name: Text, parent: Text? = none }
+
+// A category in a tree. Its parent is a position in `Tree.nodes`, and the root's depth is 0.
+pub data Node { name: Text, parent: Size?, depth: Size }
+
+// The nodes are in the order that the categories were given, and so is every list of scores.
+pub type Tree {
+  pub readonly nodes: List<Node>,
+  pub readonly root: Size,
+  positions: Map<Text, Size>,
+  top_down: List<Size>,
+}
+  // There's one root, and every other node is one level below its parent, so there are no cycles.
+  claim is_tree(@nodes, @root)
+  claim is_top_down(@top_down, @nodes)
+  claim every name, position in @positions {
+    position < @nodes.size and @nodes[position].name == name
+  }
+
+// Each case names the category that's at fault.
+pub type TreeError =
+  | no_root
+  | second_root(Text)
+  | duplicate(Text)
+  | unknown_parent(Text)
+  | cycle(Text)
+
+pub TreeError is Shown {
+  fn text(self) -> Text {
+    match self {
+      :no_root => "the tree needs a root, which is a category with no parent"
+      :second_root(name) => "\"{name}\" has no parent, but the tree already has a root"
+      :duplicate(name) => "two categories are named \"{name}\""
+      :unknown_parent(name) => "the parent of \"{name}\" isn't in the tree"
+      :cycle(name) => "\"{name}\" is its own ancestor"
+    }
+  }
+}
+
+// Builds a tree from its categories, which may come in any order.
+pub fn Tree.new(categories: [Category]) -> Tree fails TreeError {
+  claim if succeeds {
+    result.nodes.size == categories.size and every at, node in result.nodes {
+      node.name == categories[at].name and match node.parent {
+        some(parent) => categories[at].parent == categories[parent].name
+        none => categories[at].parent is none
+      }
+    }
+  }
+
+  positions = positions_by_name(categories)
+  root = only_root(categories)
+  parents = parent_positions(categories, positions)
+  depths = depths_below(root, parents) catch Cycle { through } {
+    fail TreeError.cycle(categories[through].name)
+  }
+
+  nodes = List.filled_by(categories.size, at => {
+    Node { name: categories[at].name, parent: parents[at], depth: depths[at] }
+  })
+
+  Tree { top_down: by_depth(nodes), nodes, root, positions }
+}
+
+// Returns a category's position in `nodes`, and so in a list of scores.
+pub fn Tree.position(self, name: Str) -> Size? {
+  claim if result is some(at) { at < @nodes.size and @nodes[at].name == name }
+
+  try @positions.get(name)
+}
+
+fn positions_by_name(categories: [Category]) -> Map<Text, Size> fails TreeError {
+  claim if succeeds {
+    every name, at in result { at < categories.size and categories[at].name == name }
+  }
+
+  var positions = Map<Text, Size>()
+  for at, category in categories {
+    if positions.has(category.name) { fail :duplicate(category.name) }
+    positions[category.name] = at
+  }
+
+  positions
+}
+
+fn only_root(categories: [Category]) -> Size fails TreeError {
+  claim if succeeds {
+    result < categories.size
+      and every at, category in categories { (category.parent is none) == (at == result) }
+  }
+
+  root = categories.find_where(category => category.parent is none) else fail :no_root
+  for category in categories[root + 1..] {
+    if category.parent is none { fail :second_root(category.name) }
+  }
+
+  root
+}
+
+fn parent_positions(categories: [Category], positions: Map<Text, Size>) -> List<Size?>
+    fails TreeError {
+  claim if succeeds {
+    result.size == categories.size and every at, category in categories {
+      match category.parent {
+        some(name) => result[at] is some(parent) and positions.get(name) == parent
+        none => result[at] is none
+      }
+    }
+  }
+
+  var parents = List<Size?>()
+  for category in categories {
+    parents.push(match category.parent {
+      some(name) => some(positions.get(name) else fail :unknown_parent(category.name))
+      none => none
+    })
+  }
+
+  parents
+}
+
+data Cycle { through: Size }
+
+// Climbs from each node to one whose depth is known, and fills in the depths on the way back down.
+// Each node is climbed through once, however deep the tree is.
+fn depths_below(root: Size, parents: [Size?]) -> List<Size> fails Cycle {
+  proved require root < parents.size and every at, parent in parents {
+    (parent is none) == (at == root) and if parent is some(above) { above < parents.size }
+  }
+
+  claim if succeeds { result.size == parents.size and result[root] == 0 }
+  claim if succeeds {
+    every at, parent in parents {
+      if parent is some(above) { result[at] == result[above] + 1 }
+    }
+  }
+
+  var depths = List<Size?>.filled(parents.size, none), trail = List<Size>()
+  depths[root] = 0
+  for start in 0..parents.size {
+    invariant trail.is_empty() and known_depths_fit(depths, parents, root)
+
+    var node: Size = start
+    while depths[node] is none {
+      invariant node < parents.size and climbs_to(node, trail, parents)
+
+      // A climb that's longer than the tree is large has been going around a cycle.
+      if trail.size >= parents.size { fail Cycle { through: node } }
+      trail.push(node)
+      node = parents[node] else panic("only the root has no parent")
+    }
+
+    while trail.pop() is some(below) {
+      invariant node < parents.size and climbs_to(node, trail, parents)
+      invariant known_depths_fit(depths, parents, root)
+
+      depths[below] = 1 + (depths[node] else panic("the node above has its depth"))
+      node = below
+    }
+  }
+
+  depths.map(depth => depth else panic("every node was climbed from"))
+}
+
+fn by_depth(nodes: [Node]) -> List<Size> {
+  claim is_top_down(result, nodes)
+
+  var order = List<Size>.filled_by(nodes.size, at => at)
+  order.sort_by_int(at => nodes[at].depth)
+  order
+}
+
+spec fn is_tree(nodes: [Node], root: Int) -> Bool {
+  0 <= root < nodes.size and every at, node in nodes {
+    match node.parent {
+      some(parent) => at != root and parent < nodes.size and node.depth == nodes[parent].depth + 1
+      none => at == root and node.depth == 0
+    }
+  }
+}
+
+// Whether the order has every node, with the shallower ones first.
+spec fn is_top_down(order: [Size], nodes: [Node]) -> Bool {
+  (every node in order { node < nodes.size })
+    and (every node in 0..nodes.size {
+      any listed in order { listed == node }
+    })
+    and every j in 0..order.size {
+      every i in 0..j { nodes[order[i]].depth <= nodes[order[j]].depth }
+    }
+}
+
+spec fn climbs_to(end: Int, trail: [Size], parents: [Size?]) -> Bool {
+  every at, node in trail {
+    node < parents.size
+      and parents[node] is some(above)
+      and above == if at + 1 < trail.size { trail[at + 1] } else { end }
+  }
+}
+
+spec fn known_depths_fit(depths: [Size?], parents: [Size?], root: Int) -> Bool {
+  depths.size == parents.size
+    and 0 <= root < depths.size
+    and depths[root] == 0
+    and every at, parent in parents {
+      if parent is some(above) and depths[at] is some(depth) {
+        above < depths.size and depths[above] is some(higher) and depth == higher + 1
+      }
+    }
+}
