@@ -2,4 +2,6 @@
 
 pub module
 
-part tree
+import ./exact_mean { ExactMean }
+
+part tree, adjustment
