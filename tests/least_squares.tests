@@ -1,0 +1,120 @@
+// Checks that no smaller squared adjustment would do, in two ways that share nothing with the
+// package's own: by trying every candidate on small trees, and by a certificate on large ones.
+
+import big { Integer }
+import random
+import specificity { Tree }
+import ./worlds { random_tenths, random_tree, tree_of }
+
+const max_nodes = 7
+
+// Every pool's size divides this, so a mean is a whole number of units.
+const common_multiple = 420
+
+// In the best adjustment, each connected group of equal scores sits at the mean of its old ones, or
+// else moving it a little would do better. So this tries every set of edges that could join such
+// groups, in exact arithmetic, and keeps the consistent candidate that's nearest.
+fn nearest_consistent(tree: Tree, scores: [F64]) -> List<F64> {
+  places = scores.map(binary_places).max() else 0
+  exact = scores.map(score => scaled(score, places))
+  candidates = List
+    .filled_by(1 << scores.size, joined => group_means(tree, exact, joined))
+    .filter(means => every node, mean in means {
+      tree.nodes[node].parent is not some(parent) or mean.compare(means[parent]) <= 0
+    })
+
+  var best = candidates[0]
+  for means in candidates {
+    if squared_distance(means, exact).compare(squared_distance(best, exact)) < 0 { best = means }
+  }
+
+  one = Integer.from_int(common_multiple).shl(places)
+  best.map(mean => mean.divide_to_float(one) else panic("a mean is finite"))
+}
+
+// How many binary places it takes to write the number exactly.
+fn binary_places(number: F64) -> Int {
+  var places = 0
+  while number.ldexp(places) != number.ldexp(places).floor() { places += 1 }
+  places
+}
+
+fn scaled(number: F64, places: Int) -> Integer {
+  own = binary_places(number)
+  whole = Integer.from_float(number.ldexp(own)) else panic("a score is finite")
+  whole.shl(places - own).mul_int(common_multiple)
+}
+
+// A node is in its parent's group if its bit is set in `joined`.
+fn group_means(tree: Tree, scores: [Integer], joined: Int) -> List<Integer> {
+  tops = List.filled_by(scores.size, node => {
+    var top = node
+    while (joined >> top & 1) == 1 and tree.nodes[top].parent is some(parent) { top = parent }
+    top
+  })
+
+  tops.map(top => {
+    var sum = Integer.from_int(0)
+    for node, score in scores {
+      if tops[node] == top { sum = sum.add(score) }
+    }
+
+    size = Integer.from_int(tops.count(other => other == top))
+    sum.div_rounded(size, :half_even) else panic("a group isn't empty")
+  })
+}
+
+fn squared_distance(a: [Integer], b: [Integer]) -> Integer {
+  var sum = Integer.from_int(0)
+  for at in 0..a.size { sum = sum.add(a[at].sub(b[at]).pow(2)) }
+  sum
+}
+
+test "the model finds a known optimum" {
+  expect nearest_consistent(tree_of([none, 0, 0]), [0.0, 0.25, 1.0]) == [0.5, 0.25, 0.5]
+}
+
+test "scores in tenths get the exact optimum" (seed: u64) {
+  var rng = random.new(seed)
+  tree = random_tree(edit rng, max_nodes)
+  scores = random_tenths(edit rng, tree)
+  expect tree.reconcile(scores) == nearest_consistent(tree, scores)
+}
+
+test "scores that differ only in their last bits get the exact optimum" (seed: u64) {
+  var rng = random.new(seed)
+  tree = random_tree(edit rng, max_nodes)
+  scores = tree.nodes.map(_ => 1.0 + F64(rng.below(5)) * F64.epsilon())
+  expect tree.reconcile(scores) == nearest_consistent(tree, scores)
+}
+
+type Finite = F64 where it.is_finite()
+
+test "scores of any size get the exact optimum" (seed: u64, numbers: [Finite; max_nodes]) {
+  var rng = random.new(seed)
+  tree = random_tree(edit rng, max_nodes)
+  scores = numbers[..tree.nodes.size].map(number => F64(number))
+  expect tree.reconcile(scores) == nearest_consistent(tree, scores)
+}
+
+// These are the Karush-Kuhn-Tucker conditions, which only the optimum meets. No subtree's total was
+// raised, and one that was lowered is level with its parent, which is what holds it down.
+test "in a large tree, no subtree is moved unless its parent holds it down" (seed: u64) {
+  tolerance = 1e-12
+  var rng = random.new(seed)
+  tree = random_tree(edit rng, 200)
+  scores = tree.nodes.map(_ => rng.float())
+  adjusted = tree.reconcile(scores)
+
+  var lowered = List.filled_by(scores.size, node => scores[node] - adjusted[node])
+  deepest_first =
+    List.filled_by(scores.size, node => node).sorted_by(node => -tree.nodes[node].depth)
+  for node in deepest_first {
+    parent = tree.nodes[node].parent else continue
+    expect adjusted[node] <= adjusted[parent] and lowered[node] >= -tolerance
+    expect lowered[node] <= tolerance or adjusted[node] == adjusted[parent]
+    lowered[parent] += lowered[node]
+  }
+
+  expect lowered[tree.root].abs() <= tolerance
+}
