@@ -4,4 +4,4 @@ pub module
 
 import ./exact_mean { ExactMean }
 
-part tree, adjustment
+part tree, adjustment, descent, proofs/paths

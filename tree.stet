@@ -213,3 +213,19 @@ spec fn known_depths_fit(depths: [Size?], parents: [Size?], root: Int) -> Bool {
       }
     }
 }
+
+// Whether the upper node is the lower one, or one of its ancestors.
+pub spec fn Tree.covers(self, upper: Int, lower: Int) -> Bool {
+  decreases @depth_of(lower)
+
+  0 <= lower < @nodes.size
+    and (upper == lower or (@nodes[lower].parent is some(parent) and @covers(upper, parent)))
+}
+
+pub spec fn Tree.is_child(self, child: Int, parent: Int) -> Bool {
+  0 <= child < @nodes.size and @nodes[child].parent is some(above) and above == parent
+}
+
+spec fn Tree.depth_of(self, node: Int) -> Int {
+  if 0 <= node < @nodes.size { @nodes[node].depth } else { 0 }
+}

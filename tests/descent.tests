@@ -1,0 +1,70 @@
+import random
+import specificity { Answer, Category, Threshold, Tree }
+import ./worlds { animals, is_at_or_above, random_tenths, random_tree, tree_of }
+
+const torn_between_terriers: List<F64> = [1.0, 0.95, 0.05, 0.8, 0.15, 0.42, 0.38]
+
+fn name_at(threshold: Threshold) -> Text { animals().answer(torn_between_terriers, threshold).name }
+
+test "a higher threshold gives a broader answer" {
+  expect name_at(0.4) == "norfolk"
+  expect name_at(0.5) == "terrier"
+  expect name_at(0.9) == "dog"
+  expect name_at(0.99) == "animal"
+}
+
+test "a score that only equals the threshold doesn't clear it" { expect name_at(0.8) == "dog" }
+
+test "of two children that clear the threshold, the better is taken" {
+  expect name_at(0.1) == "norfolk" and name_at(-F64.infinity()) == "norfolk"
+}
+
+test "the root is the answer when nothing clears the threshold" {
+  expect name_at(F64.infinity()) == "animal"
+  expect tree_of([none]).answer([0.0], 0.5)
+    == Answer { name: "0", position: 0, depth: 0, score: 0.0 }
+}
+
+test "a tie between the best children stops at their parent" {
+  expect animals().answer([1.0, 0.9, 0.1, 0.9, 0.0, 0.45, 0.45], 0.1).name == "terrier"
+  expect tree_of([none, 0, 0, 0]).answer([1.0, 0.2, 0.2, 0.6], 0.1).name == "3"
+}
+
+test "children that are pooled with their parent tie" {
+  expect tree_of([none, 0, 0]).answer([0.2, 0.9, 0.6], 0.1).name == "0"
+}
+
+test "a confident child lifts a doubtful parent over the threshold" {
+  expect animals().answer([1.0, 0.5, 0.1, 0.25, 0.0, 1.5, 0.0], 0.6)
+    == Answer { name: "norfolk", position: 5, depth: 3, score: 0.75 }
+}
+
+test "bad scores and a threshold that isn't a number are refused" {
+  expect animals().answer([1.0], 0.5) fails :wrong_count(7, 1)
+  expect Threshold.of(F64.nan()) is none
+}
+
+test "raising the threshold only moves an answer toward the root" (seed: u64) {
+  var rng = random.new(seed)
+  tree = random_tree(edit rng, 20)
+  scores = random_tenths(edit rng, tree)
+  answers = List.filled_by(23, step => tree.answer(scores, F64(step - 1) / 20.0).position)
+  expect every at in 1..answers.size { is_at_or_above(tree, answers[at], answers[at - 1]) }
+  expect answers.last() == tree.root
+}
+
+test "the order of the categories makes no difference" (seed: u64) {
+  var rng = random.new(seed)
+  tree = random_tree(edit rng, 20)
+  scores = random_tenths(edit rng, tree)
+  var order = List.filled_by(scores.size, at => at)
+  rng.shuffle(edit order)
+  shuffled = Tree(order.map(at => {
+    Category { name: "{at}", parent: tree.nodes[at].parent.map(parent => "{parent}") }
+  }))
+
+  threshold = F64(rng.below(6)) / 10.0
+  before = tree.answer(scores, threshold)
+  after = shuffled.answer(order.map(at => scores[at]), threshold)
+  expect after.name == before.name and after.score == before.score
+}
