@@ -21,6 +21,7 @@ pub type Tree {
   claim every name, position in @positions {
     position < @nodes.size and @nodes[position].name == name
   }
+  claim every position, node in @nodes { @positions.get(node.name) == position }
 
 // Each case names the category that's at fault.
 pub type TreeError =
@@ -70,6 +71,9 @@ pub fn Tree.new(categories: [Category]) -> Tree fails TreeError {
 // Returns a category's position in `nodes`, and so in a list of scores.
 pub fn Tree.position(self, name: Str) -> Size? {
   claim if result is some(at) { at < @nodes.size and @nodes[at].name == name }
+  claim every at, node in @nodes {
+    if node.name == name { result == at }
+  }
 
   try @positions.get(name)
 }
@@ -77,6 +81,10 @@ pub fn Tree.position(self, name: Str) -> Size? {
 fn positions_by_name(categories: [Category]) -> Map<Text, Size> fails TreeError {
   claim if succeeds {
     every name, at in result { at < categories.size and categories[at].name == name }
+  }
+
+  claim if succeeds {
+    every at, category in categories { result.get(category.name) == at }
   }
 
   var positions = Map<Text, Size>()

@@ -83,3 +83,150 @@ proof fn one_is_supported_at_each_depth(tree: Tree, scores: [F64], threshold: F6
     one_is_supported_at_each_depth(tree, scores, threshold, above_a, above_b)
   }
 }
+
+proof fn parent_covers_too(tree: Tree, upper: Int, lower: Int) {
+  require 0 <= upper < tree.nodes.size, tree.covers(upper, lower)
+
+  claim if tree.nodes[upper].parent is some(parent) { tree.covers(parent, lower) }
+
+  if tree.nodes[upper].parent is some(parent) { covering_is_transitive(tree, parent, upper, lower) }
+}
+
+proof fn covering_is_transitive(tree: Tree, upper: Int, middle: Int, lower: Int) {
+  decreases tree.depth_of(lower)
+
+  claim if tree.covers(upper, middle) and tree.covers(middle, lower) { tree.covers(upper, lower) }
+
+  if 0 <= lower < tree.nodes.size and tree.nodes[lower].parent is some(parent) {
+    covering_is_transitive(tree, upper, middle, parent)
+  }
+}
+
+proof fn ancestor_is_no_deeper(tree: Tree, upper: Int, lower: Int) {
+  decreases tree.depth_of(lower)
+
+  claim if tree.covers(upper, lower) {
+    upper == lower or tree.depth_of(upper) < tree.depth_of(lower)
+  }
+
+  if 0 <= lower < tree.nodes.size and tree.nodes[lower].parent is some(parent) {
+    ancestor_is_no_deeper(tree, upper, parent)
+  }
+}
+
+// Of two ancestors of one node, the shallower covers the deeper.
+proof fn ancestors_are_in_line(tree: Tree, a: Int, b: Int, lower: Int) {
+  decreases tree.depth_of(lower)
+
+  claim if tree.covers(a, lower) and tree.covers(b, lower) {
+    if tree.depth_of(a) == tree.depth_of(b) {
+      a == b
+    } else if tree.depth_of(a) < tree.depth_of(b) {
+      tree.covers(a, b)
+    } else {
+      tree.covers(b, a)
+    }
+  }
+
+  ancestor_is_no_deeper(tree, a, lower)
+  ancestor_is_no_deeper(tree, b, lower)
+  if 0 <= lower < tree.nodes.size and tree.nodes[lower].parent is some(parent) {
+    ancestors_are_in_line(tree, a, b, parent)
+  }
+}
+
+proof fn ancestors_are_supported(
+  tree: Tree,
+  scores: [F64],
+  threshold: F64,
+  upper: Int,
+  lower: Int,
+) {
+  require tree.is_supported(scores, threshold, lower)
+  decreases tree.depth_of(lower)
+
+  claim if tree.covers(upper, lower) { tree.is_supported(scores, threshold, upper) }
+
+  if tree.nodes[lower].parent is some(parent) {
+    ancestors_are_supported(tree, scores, threshold, upper, parent)
+  }
+}
+
+// Consistent scores only rise toward the root, so a node that clears the threshold has ancestors
+// that do too.
+proof fn clearing_is_enough(tree: Tree, scores: [F64], threshold: F64, node: Int) {
+  require is_consistent(tree.nodes, scores), tree.is_supported(scores, -F64.infinity(), node)
+  decreases tree.depth_of(node)
+
+  claim if scores[node] > threshold { tree.is_supported(scores, threshold, node) }
+
+  if tree.nodes[node].parent is some(parent) { clearing_is_enough(tree, scores, threshold, parent) }
+}
+
+proof fn steps_that_clear_end_at_answer(
+  tree: Tree,
+  scores: [F64],
+  threshold: F64,
+  answer: Int,
+  node: Int,
+) {
+  require is_consistent(tree.nodes, scores), tree.is_supported(scores, -F64.infinity(), node)
+  require tree.is_answer(scores, threshold, answer)
+  require tree.covers(answer, node) or tree.is_supported(scores, threshold, node)
+  decreases tree.depth_of(node)
+
+  claim tree.path_scores(scores, node).count(score => score > threshold)
+    == min(tree.depth_of(answer), tree.depth_of(node))
+
+  clearing_is_enough(tree, scores, threshold, node)
+  ancestor_is_no_deeper(tree, answer, node)
+  if tree.is_supported(scores, threshold, node) {
+    nothing_is_deeper_than_answer(tree, scores, threshold, node, answer)
+  }
+
+  if tree.nodes[node].parent is some(parent) {
+    steps_that_clear_end_at_answer(tree, scores, threshold, answer, parent)
+    count_join([scores[node]], tree.path_scores(scores, parent), score => score > threshold)
+  }
+}
+
+// The answer at any threshold is on the path to the deepest one, and it's wrong just if it has
+// taken that path's first step away from the label.
+proof fn path_decides_every_threshold(
+  tree: Tree,
+  scores: [F64],
+  deepest: Int,
+  label: Int,
+  wrong_step: Size?,
+) {
+  require is_consistent(tree.nodes, scores), tree.is_answer(scores, -F64.infinity(), deepest)
+  require tree.is_first_step_away(wrong_step, label, deepest)
+
+  claim every threshold: Threshold {
+    every answer in 0..tree.nodes.size {
+      if tree.is_answer(scores, threshold, answer) {
+        (wrong_step is some(step) and scores[step] > threshold) == not tree.covers(answer, label)
+          and tree.path_scores(scores, deepest).count(score => score > threshold)
+            == tree.depth_of(answer)
+      }
+    }
+  } by {
+    support_survives_lowering(tree, scores, -F64.infinity(), threshold, answer)
+    supported_covers_answer(tree, scores, -F64.infinity(), answer, deepest)
+    ancestor_is_no_deeper(tree, answer, deepest)
+    steps_that_clear_end_at_answer(tree, scores, threshold, answer, deepest)
+    covering_is_transitive(tree, answer, deepest, label)
+    if wrong_step is some(step) and tree.nodes[step].parent is some(fork) {
+      ancestors_are_supported(tree, scores, -F64.infinity(), step, deepest)
+      clearing_is_enough(tree, scores, threshold, step)
+      if scores[step] > threshold {
+        supported_covers_answer(tree, scores, threshold, step, answer)
+        covering_is_transitive(tree, step, answer, label)
+      } else {
+        ancestors_are_in_line(tree, step, answer, deepest)
+        ancestors_are_supported(tree, scores, threshold, step, answer)
+        covering_is_transitive(tree, answer, fork, label)
+      }
+    }
+  }
+}

@@ -1,7 +1,7 @@
 // Trees and scores for the other tests.
 
 import random
-import specificity { Category, Tree }
+import specificity { Category, Example, Report, Threshold, Tree }
 
 // Scores for this tree come in the order animal, dog, cat, terrier, beagle, norfolk, norwich.
 pub fn animals() -> Tree {
@@ -45,4 +45,43 @@ pub fn random_tenths(edit rng: random.Rng, tree: Tree) -> List<F64> {
 pub fn is_at_or_above(tree: Tree, upper: Int, lower: Int) -> Bool {
   upper == lower
     or (tree.nodes[lower].parent is some(parent) and is_at_or_above(tree, upper, parent))
+}
+
+// An example as its owner has it, before the package has seen it.
+pub data Labeled { scores: List<F64>, label: Int }
+
+// Up to 12 examples, whose labels may be at any depth.
+pub fn random_labeled(edit rng: random.Rng, tree: Tree) -> List<Labeled> {
+  List.filled_by(1 + rng.below(12), _ => {
+    Labeled { scores: random_tenths(edit rng, tree), label: rng.below(tree.nodes.size) }
+  })
+}
+
+pub fn examples_of(tree: Tree, labeled: [Labeled]) -> List<Example> {
+  labeled.map(item => tree.example(item.scores, tree.nodes[item.label].name))
+}
+
+// Makes a report the slow way, by asking for each answer and comparing it with its label.
+pub fn report_by_answering(tree: Tree, labeled: [Labeled], threshold: Threshold) -> Report {
+  var report = Report { threshold, examples: labeled.size, errors: 0, total_depth: 0 }
+  for item in labeled {
+    answer = tree.answer(item.scores, threshold)
+    if not is_at_or_above(tree, answer.position, item.label) { report.errors += 1 }
+    report.total_depth += answer.depth
+  }
+
+  report
+}
+
+// Every threshold at which an answer could change, and the floats on both sides of it.
+pub fn telling_thresholds(tree: Tree, labeled: [Labeled]) -> List<F64> {
+  infinity = F64.infinity()
+  var scores = labeled.flat_map(item => tree.reconcile(item.scores)).sorted()
+  scores.dedup()
+  var thresholds: List<F64> = [-infinity, infinity]
+  for score in scores {
+    thresholds.extend([score.nextafter(-infinity), score, score.nextafter(infinity)])
+  }
+
+  thresholds
 }

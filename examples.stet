@@ -1,0 +1,157 @@
+// Labeled examples, and how a threshold does on them.
+
+part of specificity
+
+// What a labeled example comes to at every threshold. It keeps only one path of the tree, so a
+// large set of examples fits in memory even when their scores wouldn't.
+pub type Example {
+  // The adjusted scores from the deepest answer up to the root, leaving out the root's.
+  steps: List<F64>,
+  // The score of the first step away from the label, or negative infinity if there's none.
+  first_mistake: Threshold,
+}
+
+pub data UnknownLabel { label: Text }
+
+pub UnknownLabel is Shown {
+  fn text(self) -> Text { "the label \"{@label}\" isn't in the tree" }
+}
+
+// How a threshold does on some examples. `total_depth` adds up the depths of their answers, right
+// or wrong, so it's larger when they're more specific.
+pub data Report { threshold: Threshold, examples: Size, errors: Size, total_depth: Int }
+
+// Makes an example from its scores and its true category, which needn't be a leaf.
+pub fn Tree.example(self, scores: [F64], label: Str) -> Example fails ScoreError | UnknownLabel {
+  claim succeeds == (are_scores(@nodes, scores) and @position(label) is not none)
+  claim if succeeds and @reconcile(scores) returns adjusted and @position(label) is some(truth) {
+    every threshold: Threshold {
+      every answer in 0..@nodes.size {
+        if @is_answer(adjusted, threshold, answer) {
+          result.is_wrong_at(threshold) == not @covers(answer, truth)
+            and result.depth_at(threshold) == @nodes[answer].depth
+        }
+      }
+    }
+  }
+
+  truth = @position(label) else fail UnknownLabel { label }
+  adjusted = @reconcile(scores)
+  deepest = @descend(adjusted, -F64.infinity())
+  wrong_step = @first_step_away(truth, deepest)
+  proof path_decides_every_threshold(self, adjusted, deepest, truth, wrong_step)
+  first_mistake = match wrong_step {
+    some(node) => adjusted[node]
+    none => -F64.infinity()
+  }
+
+  Example { steps: @scores_up_from(deepest, adjusted), first_mistake }
+}
+
+// Whether the answer at this threshold is neither the label nor one of its ancestors.
+pub fn Example.is_wrong_at(self, threshold: Threshold) -> Bool { @first_mistake > threshold }
+
+// The depth of the answer at this threshold.
+pub fn Example.depth_at(self, threshold: Threshold) -> Size {
+  @steps.count(score => score > threshold)
+}
+
+// Reports on the answers that `Tree.answer` gives for the examples at this threshold.
+pub fn evaluate(examples: [Example], threshold: Threshold) -> Report {
+  claim result.threshold == threshold and result.examples == examples.size
+  claim result.errors == examples.count(example => example.is_wrong_at(threshold))
+  claim result.total_depth == examples.sum(example => example.depth_at(threshold))
+
+  Report {
+    threshold,
+    examples: examples.size,
+    errors: examples.count(example => example.is_wrong_at(threshold)),
+    total_depth: examples.sum(example => example.depth_at(threshold)),
+  }
+}
+
+// Returns the first node on the way from the root to `end` that doesn't lead to `label`. It climbs
+// from both until they meet.
+fn Tree.first_step_away(self, label: Size, end: Size) -> Size? {
+  proved require label < @nodes.size and end < @nodes.size
+
+  claim @is_first_step_away(result, label, end)
+
+  var from_label = label, from_end = end, step: Size? = none
+  while from_label != from_end {
+    invariant from_label < @nodes.size and from_end < @nodes.size
+    invariant @covers(from_label, label) and @covers(from_end, end)
+    invariant from_label == label or @nodes[from_label].depth >= @nodes[from_end].depth
+    invariant match step {
+      some(node) => @is_child(node, from_end) and @covers(node, end) and not @covers(node, label)
+      none => from_end == end
+    }
+
+    proof ancestors_are_in_line(self, from_end, from_label, label)
+    proof ancestor_is_no_deeper(self, from_end, label)
+    if @nodes[from_end].depth >= @nodes[from_label].depth {
+      step = from_end
+      proof parent_covers_too(self, from_end, end)
+      from_end = @parent(from_end)
+    } else {
+      proof parent_covers_too(self, from_label, label)
+      from_label = @parent(from_label)
+    }
+  }
+
+  step
+}
+
+fn Tree.parent(self, node: Size) -> Size {
+  @nodes[node].parent else panic("the root has no parent")
+}
+
+// Returns the scores of `end` and its ancestors, leaving out the root's.
+fn Tree.scores_up_from(self, end: Size, scores: [F64]) -> List<F64> {
+  proved require end < @nodes.size and scores.size == @nodes.size
+
+  claim identical(result, @path_scores(scores, end))
+
+  var steps = List<F64>(), node = end
+  while @nodes[node].parent is some(parent) {
+    invariant node < @nodes.size
+      and identical(steps + @path_scores(scores, node), @path_scores(scores, end))
+
+    steps.push(scores[node])
+    node = parent
+  }
+
+  steps
+}
+
+spec fn Tree.is_first_step_away(self, step: Size?, label: Int, end: Int) -> Bool {
+  node = step else return @covers(end, label)
+  node < @nodes.size
+    and @covers(node, end)
+    and not @covers(node, label)
+    and @nodes[node].parent is some(fork)
+    and @covers(fork, label)
+}
+
+spec fn Tree.path_scores(self, scores: [F64], node: Int) -> [F64] {
+  decreases @depth_of(node)
+
+  if scores.size != @nodes.size or not 0 <= node < @nodes.size { return [] }
+  parent = @nodes[node].parent else return []
+  [scores[node]] + @path_scores(scores, parent)
+}
+
+// What an example says of a threshold is true of the answer that `Tree.answer` gives.
+pub proof fn examples_agree_with_answers(
+  tree: Tree,
+  scores: [F64],
+  label: Str,
+  threshold: Threshold,
+) {
+  claim if tree.example(scores, label) returns example
+      and tree.answer(scores, threshold) returns answer {
+    tree.position(label) is some(truth)
+      and example.is_wrong_at(threshold) == not tree.covers(answer.position, truth)
+      and example.depth_at(threshold) == answer.depth
+  }
+}

@@ -1,0 +1,49 @@
+import random
+import specificity { Report, Threshold, UnknownLabel, evaluate }
+import ./worlds {
+  animals, examples_of, random_labeled, random_tree, report_by_answering, telling_thresholds,
+}
+
+// The answer is norfolk under 0.42, terrier under 0.8, dog under 0.95, and animal from there up.
+const scores: List<F64> = [1.0, 0.95, 0.05, 0.8, 0.15, 0.42, 0.38]
+
+fn is_wrong(label: Str, threshold: Threshold) -> Bool {
+  animals().example(scores, label).is_wrong_at(threshold)
+}
+
+test "the label and its ancestors are correct" {
+  expect not is_wrong("norfolk", each(0.1, 0.5, 0.9, 0.99))
+}
+
+test "an answer is wrong until the threshold reaches its first step away from the label" {
+  expect is_wrong("norwich", 0.41) and not is_wrong("norwich", 0.42)
+  expect is_wrong("cat", 0.1) and is_wrong("cat", 0.94) and not is_wrong("cat", 0.95)
+}
+
+test "an answer below the label is wrong" {
+  expect is_wrong("dog", 0.5) and not is_wrong("dog", 0.8)
+  expect is_wrong("animal", 0.9) and not is_wrong("animal", 0.95)
+}
+
+test "a report counts the errors and adds up the depths" {
+  examples = ["norfolk", "beagle", "cat"].map(label => animals().example(scores, label))
+  expect evaluate(examples, 0.5)
+    == Report { threshold: 0.5, examples: 3, errors: 2, total_depth: 6 }
+  expect evaluate([], 0.5) == Report { threshold: 0.5, examples: 0, errors: 0, total_depth: 0 }
+}
+
+test "an example needs a known label and good scores" {
+  expect animals().example(scores, "pug") fails UnknownLabel { label: "pug" }
+  expect animals().example([1.0], "dog") fails specificity.ScoreError.wrong_count(7, 1)
+  expect "{UnknownLabel { label: "pug" }}" == `the label "pug" isn't in the tree`
+}
+
+test "a report agrees with the answers at every threshold" (seed: u64) {
+  var rng = random.new(seed)
+  tree = random_tree(edit rng, 10)
+  labeled = random_labeled(edit rng, tree)
+  examples = examples_of(tree, labeled)
+  for threshold in telling_thresholds(tree, labeled) {
+    expect evaluate(examples, threshold) == report_by_answering(tree, labeled, threshold)
+  }
+}
