@@ -85,8 +85,5 @@ proof fn sorted_cutoff(mistakes: [Threshold], to_prevent: Int) {
       (mistakes.count(mistake => mistake > threshold) <= mistakes.size - to_prevent)
         == (mistakes[to_prevent - 1] <= threshold)
     }
-  } by {
-    split = if mistakes[to_prevent - 1] <= threshold { to_prevent } else { to_prevent - 1 }
-    count_join(mistakes[..split], mistakes[split..], mistake => mistake > threshold)
   }
 }

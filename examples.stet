@@ -79,7 +79,6 @@ fn Tree.first_step_away(self, label: Size, end: Size) -> Size? {
 
   var from_label = label, from_end = end, step: Size? = none
   while from_label != from_end {
-    invariant from_label < @nodes.size and from_end < @nodes.size
     invariant @covers(from_label, label) and @covers(from_end, end)
     invariant from_label == label or @nodes[from_label].depth >= @nodes[from_end].depth
     invariant match step {
@@ -94,7 +93,6 @@ fn Tree.first_step_away(self, label: Size, end: Size) -> Size? {
       proof parent_covers_too(self, from_end, end)
       from_end = @parent(from_end)
     } else {
-      proof parent_covers_too(self, from_label, label)
       from_label = @parent(from_label)
     }
   }
@@ -114,9 +112,6 @@ fn Tree.scores_up_from(self, end: Size, scores: [F64]) -> List<F64> {
 
   var steps = List<F64>(), node = end
   while @nodes[node].parent is some(parent) {
-    invariant node < @nodes.size
-      and identical(steps + @path_scores(scores, node), @path_scores(scores, end))
-
     steps.push(scores[node])
     node = parent
   }

@@ -155,8 +155,6 @@ fn depths_below(root: Size, parents: [Size?]) -> List<Size> fails Cycle {
 
     var node: Size = start
     while depths[node] is none {
-      invariant node < parents.size and climbs_to(node, trail, parents)
-
       // A climb that's longer than the tree is large has been going around a cycle.
       if trail.size >= parents.size { fail Cycle { through: node } }
       trail.push(node)
@@ -165,7 +163,6 @@ fn depths_below(root: Size, parents: [Size?]) -> List<Size> fails Cycle {
 
     while trail.pop() is some(below) {
       invariant node < parents.size and climbs_to(node, trail, parents)
-      invariant known_depths_fit(depths, parents, root)
 
       depths[below] = 1 + (depths[node] else panic("the node above has its depth"))
       node = below

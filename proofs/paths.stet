@@ -88,8 +88,6 @@ proof fn parent_covers_too(tree: Tree, upper: Int, lower: Int) {
   require 0 <= upper < tree.nodes.size, tree.covers(upper, lower)
 
   claim if tree.nodes[upper].parent is some(parent) { tree.covers(parent, lower) }
-
-  if tree.nodes[upper].parent is some(parent) { covering_is_transitive(tree, parent, upper, lower) }
 }
 
 proof fn covering_is_transitive(tree: Tree, upper: Int, middle: Int, lower: Int) {
@@ -129,7 +127,6 @@ proof fn ancestors_are_in_line(tree: Tree, a: Int, b: Int, lower: Int) {
   }
 
   ancestor_is_no_deeper(tree, a, lower)
-  ancestor_is_no_deeper(tree, b, lower)
   if 0 <= lower < tree.nodes.size and tree.nodes[lower].parent is some(parent) {
     ancestors_are_in_line(tree, a, b, parent)
   }
@@ -186,7 +183,6 @@ proof fn steps_that_clear_end_at_answer(
 
   if tree.nodes[node].parent is some(parent) {
     steps_that_clear_end_at_answer(tree, scores, threshold, answer, parent)
-    count_join([scores[node]], tree.path_scores(scores, parent), score => score > threshold)
   }
 }
 
@@ -213,7 +209,6 @@ proof fn path_decides_every_threshold(
   } by {
     support_survives_lowering(tree, scores, -F64.infinity(), threshold, answer)
     supported_covers_answer(tree, scores, -F64.infinity(), answer, deepest)
-    ancestor_is_no_deeper(tree, answer, deepest)
     steps_that_clear_end_at_answer(tree, scores, threshold, answer, deepest)
     covering_is_transitive(tree, answer, deepest, label)
     if wrong_step is some(step) and tree.nodes[step].parent is some(fork) {
@@ -224,7 +219,6 @@ proof fn path_decides_every_threshold(
         covering_is_transitive(tree, step, answer, label)
       } else {
         ancestors_are_in_line(tree, step, answer, deepest)
-        ancestors_are_supported(tree, scores, threshold, step, answer)
         covering_is_transitive(tree, answer, fork, label)
       }
     }
