@@ -33,6 +33,8 @@ fn Tree.descend(self, scores: [F64], threshold: Threshold) -> Size {
   leaders = @leading_children(scores)
   var node = @root
   while leaders[node] is some(child) and scores[child] > threshold {
+    decreases @height() - @depth_of(node)
+
     // Each step so far cleared the threshold and beat its siblings.
     invariant @is_supported(scores, threshold, node)
 

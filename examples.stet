@@ -79,6 +79,7 @@ fn Tree.first_step_away(self, label: Size, end: Size) -> Size? {
 
   var from_label = label, from_end = end, step: Size? = none
   while from_label != from_end {
+    decreases @depth_of(from_label) + @depth_of(from_end)
     invariant @covers(from_label, label) and @covers(from_end, end)
     invariant from_label == label or @nodes[from_label].depth >= @nodes[from_end].depth
     invariant match step {
@@ -112,6 +113,8 @@ fn Tree.scores_up_from(self, end: Size, scores: [F64]) -> List<F64> {
 
   var steps = List<F64>(), node = end
   while @nodes[node].parent is some(parent) {
+    decreases @depth_of(node)
+
     steps.push(scores[node])
     node = parent
   }

@@ -234,3 +234,9 @@ pub spec fn Tree.is_child(self, child: Int, parent: Int) -> Bool {
 spec fn Tree.depth_of(self, node: Int) -> Int {
   if 0 <= node < @nodes.size { @nodes[node].depth } else { 0 }
 }
+
+spec fn Tree.height(self) -> Int {
+  claim every node in 0..@nodes.size { @depth_of(node) <= result }
+
+  if @top_down.last() is some(deepest) { @depth_of(deepest) } else { 0 }
+}
