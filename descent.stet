@@ -29,6 +29,7 @@ fn Tree.descend(self, scores: [F64], threshold: Threshold) -> Size {
   proved require are_scores(@nodes, scores)
 
   claim @is_answer(scores, threshold, result)
+  claim terminates
 
   leaders = @leading_children(scores)
   var node = @root

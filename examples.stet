@@ -76,6 +76,7 @@ fn Tree.first_step_away(self, label: Size, end: Size) -> Size? {
   proved require label < @nodes.size and end < @nodes.size
 
   claim @is_first_step_away(result, label, end)
+  claim terminates
 
   var from_label = label, from_end = end, step: Size? = none
   while from_label != from_end {
@@ -110,6 +111,7 @@ fn Tree.scores_up_from(self, end: Size, scores: [F64]) -> List<F64> {
   proved require end < @nodes.size and scores.size == @nodes.size
 
   claim identical(result, @path_scores(scores, end))
+  claim terminates
 
   var steps = List<F64>(), node = end
   while @nodes[node].parent is some(parent) {
