@@ -3,6 +3,7 @@
 
 import random
 import specificity { Category, Example, Tree, calibrate }
+import ./optimum { find_flaw }
 
 const large_tree = 200_000
 
@@ -23,25 +24,6 @@ fn tree_of(size: Size, parent_of: fn(Int) -> Int) -> Tree {
   }))
 }
 
-// Checks the conditions that only the least-squares optimum meets. No subtree's total was raised,
-// and one that was lowered is level with its parent.
-fn verify_optimal(tree: Tree, scores: [F64], adjusted: [F64]) {
-  tolerance = 1e-9
-  var lowered = List.filled_by(scores.size, node => scores[node] - adjusted[node])
-  for node in reverse 1..scores.size {
-    parent = tree.nodes[node].parent else panic("only node 0 is a root")
-    verify(adjusted[node] <= adjusted[parent], "a child outscores its parent")
-    verify(lowered[node] >= -tolerance, "a subtree was raised")
-    verify(
-      lowered[node] <= tolerance or adjusted[node] == adjusted[parent],
-      "a subtree was lowered for nothing",
-    )
-    lowered[parent] += lowered[node]
-  }
-
-  verify(lowered[0].abs() <= tolerance, "the total changed")
-}
-
 fn reconcile_shape(shape: Str, edit rng: random.Rng, parent_of: fn(Int) -> Int) {
   tree = tree_of(large_tree, parent_of)
   for (kind, scores) in [
@@ -49,11 +31,13 @@ fn reconcile_shape(shape: Str, edit rng: random.Rng, parent_of: fn(Int) -> Int) 
     ("rising", List.filled_by(large_tree, at => F64(at) / F64(large_tree))),
     ("falling", List.filled_by(large_tree, at => 1.0 - F64(at) / F64(large_tree))),
     ("tiny to 1", tree.nodes.map(_ => rng.float().ldexp(-rng.below(1074)))),
+    ("tiny", tree.nodes.map(_ => rng.float().ldexp(-1060))),
+    ("tiny to huge", tree.nodes.map(_ => (rng.float() - 0.5).ldexp(1024 - rng.below(2100)))),
   ] {
     start = Clock.monotonic()
     adjusted = tree.reconcile(scores)
     Console.print("{shape} of {large_tree}, {kind} scores: {(Clock.monotonic() - start).ms()} ms")
-    verify_optimal(tree, scores, adjusted)
+    if find_flaw(tree, scores, adjusted) is some(flaw) { fail Mismatch { what: "{flaw}" } }
 
     // The deepest answer is right for itself, however long its path is.
     deepest = tree.answer(scores, -F64.infinity())

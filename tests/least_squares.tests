@@ -4,7 +4,8 @@
 import big { Integer }
 import random
 import specificity { Tree }
-import ./worlds { random_tenths, random_tree, tree_of }
+import /test/optimum { find_flaw }
+import ./worlds { Spread, random_scores, random_tenths, random_tree, tree_of }
 
 const max_nodes = 7
 
@@ -97,24 +98,48 @@ test "scores of any size get the exact optimum" (seed: u64, numbers: [Finite; ma
   expect tree.reconcile(scores) == nearest_consistent(tree, scores)
 }
 
-// These are the Karush-Kuhn-Tucker conditions, which only the optimum meets. No subtree's total was
-// raised, and one that was lowered is level with its parent, which is what holds it down.
-test "in a large tree, no subtree is moved unless its parent holds it down" (seed: u64) {
-  tolerance = 1e-12
+test "in a large tree, no group of scores would be nearer at the next float" (seed: u64) {
   var rng = random.new(seed)
   tree = random_tree(edit rng, 200)
-  scores = tree.nodes.map(_ => rng.float())
-  adjusted = tree.reconcile(scores)
-
-  var lowered = List.filled_by(scores.size, node => scores[node] - adjusted[node])
-  deepest_first =
-    List.filled_by(scores.size, node => node).sorted_by(node => -tree.nodes[node].depth)
-  for node in deepest_first {
-    parent = tree.nodes[node].parent else continue
-    expect adjusted[node] <= adjusted[parent] and lowered[node] >= -tolerance
-    expect lowered[node] <= tolerance or adjusted[node] == adjusted[parent]
-    lowered[parent] += lowered[node]
+  for spread in Spread.all {
+    scores = random_scores(edit rng, tree, spread)
+    expect find_flaw(tree, scores, tree.reconcile(scores)) is none
   }
+}
 
-  expect lowered[tree.root].abs() <= tolerance
+test "the certificate rejects wrong answers, however tiny the scores are" {
+  tree = tree_of([none, 0, 0])
+  unit = each(1.0, 5e-324, F64(1).ldexp(1000))
+  scores = [0.0, 4.0 * unit, 10.0 * unit]
+  expect find_flaw(tree, scores, [5.0, 4.0, 5.0].map(score => score * unit)) is none
+  expect find_flaw(tree, scores, scores) == :outscores_parent(1)
+  expect find_flaw(tree, scores, [0.0, 0.0, 0.0]) == :should_be_higher(0)
+  expect find_flaw(tree, scores, List.filled(3, 5.0 * unit)) == :should_be_lower(1)
+  expect find_flaw(tree, scores, [6.0, 4.0, 6.0].map(score => score * unit)) == :should_be_lower(0)
+}
+
+test "of all the lists of a few neighboring floats, the certificate accepts just the nearest" (
+  seed: u64,
+) {
+  var rng = random.new(seed)
+  tree = random_tree(edit rng, 4)
+  given = tree.nodes.map(_ => rng.below(4))
+  candidates = List
+    .filled_by(4.pow(given.size), code => List.filled_by(given.size, at => code / 4.pow(at) % 4))
+    .filter(steps => every node, step in steps {
+      tree.nodes[node].parent is not some(parent) or step <= steps[parent]
+    })
+
+  distances = candidates.map(steps => {
+    List.filled_by(given.size, at => (steps[at] - given[at]).pow(2)).sum()
+  })
+
+  for at, steps in candidates {
+    flaw = find_flaw(tree, floats_after_one(given), floats_after_one(steps))
+    expect (flaw is none) == (distances[at] == distances.min())
+  }
+}
+
+fn floats_after_one(steps: [Int]) -> List<F64> {
+  steps.map(step => 1.0 + F64(step) * F64.epsilon())
 }

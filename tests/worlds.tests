@@ -41,6 +41,18 @@ pub fn random_tenths(edit rng: random.Rng, tree: Tree) -> List<F64> {
   tree.nodes.map(_ => F64(rng.below(11)) / 10.0)
 }
 
+pub type Spread = even | last_bits | tiny | huge | any_size
+
+pub fn random_scores(edit rng: random.Rng, tree: Tree, spread: Spread) -> List<F64> {
+  tree.nodes.map(_ => match spread {
+    :even => rng.float()
+    :last_bits => 1.0 + F64(rng.below(9) - 4) * F64.epsilon() / 2.0
+    :tiny => F64(rng.below(21) - 10) * 5e-324
+    :huge => (2.0 * rng.float() - 1.0) * F64.max_value()
+    :any_size => (rng.float() - 0.5).ldexp(1024 - rng.below(2100))
+  })
+}
+
 // Whether the first node is the second, or one of its ancestors.
 pub fn is_at_or_above(tree: Tree, upper: Int, lower: Int) -> Bool {
   upper == lower
