@@ -4,4 +4,4 @@ pub module
 
 import ./exact_mean { ExactMean }
 
-part tree, adjustment, descent, examples, calibration, proofs/paths
+part tree, adjustment, descent, examples, calibration, proofs/cycles, proofs/paths

@@ -45,6 +45,8 @@ pub TreeError is Shown {
 
 // Builds a tree from its categories, which may come in any order.
 pub fn Tree.new(categories: [Category]) -> Tree fails TreeError {
+  claim succeeds == forms_tree(categories)
+  claim if fails error { is_fault_of(error, categories) }
   claim if succeeds {
     result.nodes.size == categories.size and every at, node in result.nodes {
       node.name == categories[at].name and match node.parent {
@@ -57,10 +59,12 @@ pub fn Tree.new(categories: [Category]) -> Tree fails TreeError {
   positions = positions_by_name(categories)
   root = only_root(categories)
   parents = parent_positions(categories, positions)
+  prove identical(parents, parents_of(categories))
   depths = depths_below(root, parents) catch Cycle { through } {
     fail TreeError.cycle(categories[through].name)
   }
 
+  proof depths_rule_out_cycles(parents, depths)
   nodes = List.filled_by(categories.size, at => {
     Node { name: categories[at].name, parent: parents[at], depth: depths[at] }
   })
@@ -79,6 +83,7 @@ pub fn Tree.position(self, name: Str) -> Size? {
 }
 
 fn positions_by_name(categories: [Category]) -> Map<Text, Size> fails TreeError {
+  claim if fails error { error is :duplicate(_) and is_fault_of(error, categories) }
   claim if succeeds {
     every name, at in result { at < categories.size and categories[at].name == name }
   }
@@ -89,6 +94,8 @@ fn positions_by_name(categories: [Category]) -> Map<Text, Size> fails TreeError 
 
   var positions = Map<Text, Size>()
   for at, category in categories {
+    invariant every name, earlier in positions { earlier < at and categories[earlier].name == name }
+
     if positions.has(category.name) { fail :duplicate(category.name) }
     positions[category.name] = at
   }
@@ -97,6 +104,10 @@ fn positions_by_name(categories: [Category]) -> Map<Text, Size> fails TreeError 
 }
 
 fn only_root(categories: [Category]) -> Size fails TreeError {
+  claim if fails error {
+    error is :no_root | :second_root(_) and is_fault_of(error, categories)
+  }
+
   claim if succeeds {
     result < categories.size
       and every at, category in categories { (category.parent is none) == (at == result) }
@@ -112,6 +123,12 @@ fn only_root(categories: [Category]) -> Size fails TreeError {
 
 fn parent_positions(categories: [Category], positions: Map<Text, Size>) -> List<Size?>
     fails TreeError {
+  claim if fails error {
+    error is :unknown_parent(name) and any category in categories {
+      category.name == name and category.parent is some(parent) and not positions.has(parent)
+    }
+  }
+
   claim if succeeds {
     result.size == categories.size and every at, category in categories {
       match category.parent {
@@ -141,6 +158,7 @@ fn depths_below(root: Size, parents: [Size?]) -> List<Size> fails Cycle {
     (parent is none) == (at == root) and if parent is some(above) { above < parents.size }
   }
 
+  claim if fails Cycle { through } { is_own_ancestor(parents, through) }
   claim if succeeds { result.size == parents.size and result[root] == 0 }
   claim if succeeds {
     every at, parent in parents {
@@ -155,8 +173,14 @@ fn depths_below(root: Size, parents: [Size?]) -> List<Size> fails Cycle {
 
     var node: Size = start
     while depths[node] is none {
+      invariant node < parents.size and climbs_to(node, trail, parents)
+
       // A climb that's longer than the tree is large has been going around a cycle.
-      if trail.size >= parents.size { fail Cycle { through: node } }
+      if trail.size >= parents.size {
+        proof long_climb_ends_on_cycle(parents, trail, node)
+        fail Cycle { through: node }
+      }
+
       trail.push(node)
       node = parents[node] else panic("only the root has no parent")
     }
@@ -178,6 +202,59 @@ fn by_depth(nodes: [Node]) -> List<Size> {
   var order = List<Size>.filled_by(nodes.size, at => at)
   order.sort_by_int(at => nodes[at].depth)
   order
+}
+
+// Whether the names differ, one category is the root, each parent is listed, and there's no cycle.
+pub spec fn forms_tree(categories: [Category]) -> Bool {
+  categories.all_distinct(category => category.name)
+    and (any root in 0..categories.size {
+      every at, category in categories { (category.parent is none) == (at == root) }
+    })
+    and (every category in categories { not has_unknown_parent(category, categories) })
+    and every at in 0..categories.size { not is_own_ancestor(parents_of(categories), at) }
+}
+
+// Whether what the error says about the categories is true.
+pub spec fn is_fault_of(error: TreeError, categories: [Category]) -> Bool {
+  match error {
+    :no_root => every category in categories { category.parent is not none }
+    :second_root(name) => any at, category in categories {
+      category.name == name
+        and category.parent is none
+        and any earlier in 0..at { categories[earlier].parent is none }
+    }
+    :duplicate(name) => any at, category in categories {
+      category.name == name and any earlier in 0..at { categories[earlier].name == name }
+    }
+    :unknown_parent(name) => any category in categories {
+      category.name == name and has_unknown_parent(category, categories)
+    }
+    :cycle(name) => any at, category in categories {
+      category.name == name and is_own_ancestor(parents_of(categories), at)
+    }
+  }
+}
+
+spec fn has_unknown_parent(category: Category, categories: [Category]) -> Bool {
+  category.parent is some(parent) and every other in categories { other.name != parent }
+}
+
+spec fn parents_of(categories: [Category]) -> [Size?] {
+  claim result.size == categories.size
+
+  categories.map(child => Size.of(try categories.find_where(other => child.parent == other.name)))
+}
+
+spec fn is_own_ancestor(parents: [Size?], node: Int) -> Bool {
+  0 <= node < parents.size
+    and any steps in 1..=parents.size { ancestor(parents, node, steps) == node }
+}
+
+// The node that's so many steps up, unless the climb runs out of parents.
+spec fn ancestor(parents: [Size?], node: Int, steps: Int) -> Int? {
+  if steps <= 0 { return node }
+  below = try ancestor(parents, node, steps - 1)
+  if 0 <= below < parents.size and parents[below] is some(parent) { Int(parent) } else { none }
 }
 
 spec fn is_tree(nodes: [Node], root: Int) -> Bool {
