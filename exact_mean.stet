@@ -3,39 +3,52 @@
 // A running sum in floats would overflow on large scores, lose small ones, and depend on the order
 // of the additions. An answer turns on whether two means tie, so even their last bits matter.
 
-import big { Integer }
+import big { Integer, power }
+import ./floats { Exponent, Finite, exact, is_nearest }
 
-const significand_bits = 53
+// Any exponent is right for a zero. This is 0.5's, which keeps a sum with ordinary scores short.
+const exponent_for_zero = 1021
 
-// The numbers add up to exactly `units` * 2^`exponent`.
-pub type ExactMean { units: Integer, exponent: Int, count: Int } where count >= 1
+pub type ExactMean { digits: Integer, exponent: Exponent, pub readonly count: Size }
+  where count >= 1
+  // The mean is within the range of the finite floats.
+  claim (@digits.value() * power(2, @exponent)).abs() <= @count * floats.largest()
 
-pub fn ExactMean.of(number: F64) -> ExactMean {
-  (fraction, exponent) = number.frexp()
-  units = fraction.ldexp(significand_bits).to_int() else panic("a score is finite")
-  ExactMean { units: Integer.from_int(units), exponent: exponent - significand_bits, count: 1 }
+// What the numbers' `exact` values add up to.
+pub spec fn ExactMean.total(self) -> Int { @digits.value() * power(2, @exponent) }
+
+pub fn ExactMean.of(number: Finite) -> ExactMean {
+  claim result.total() == exact(number) and result.count == 1
+
+  (digits, exponent) = floats.split(number)
+  proof floats.value_is_in_range(number)
+  ExactMean {
+    digits: Integer.from_int(digits),
+    exponent: if digits == 0 { exponent_for_zero } else { exponent },
+    count: 1,
+  }
 }
 
 // Takes in all of the other's numbers.
 pub fn ExactMean.merge(edit self, other: ExactMean) {
-  @units = if other.exponent >= @exponent {
-    @units.add(other.units.shl(other.exponent - @exponent))
+  claim @total() == (old self).total() + other.total() and @count == old @count + other.count
+
+  spec total = @total() + other.total()
+  proof big.exponents_add(2, (@exponent - other.exponent).abs(), min(@exponent, other.exponent))
+  @digits = if other.exponent >= @exponent {
+    @digits.add(other.digits.shl(other.exponent - @exponent))
   } else {
-    other.units.add(@units.shl(@exponent - other.exponent))
+    other.digits.add(@digits.shl(@exponent - other.exponent))
   }
 
   @exponent = min(@exponent, other.exponent)
   @count += other.count
+  prove @digits.value() * power(2, @exponent) == total
 }
 
 // Returns the float that's nearest to the mean.
-pub fn ExactMean.rounded(self) -> F64 {
-  count = Integer.from_int(@count)
-  mean = if @exponent >= 0 {
-    @units.shl(@exponent).divide_to_float(count)
-  } else {
-    @units.divide_to_float(count.shl(-@exponent))
-  }
+pub fn ExactMean.rounded(self) -> Finite {
+  claim is_nearest(result, @total(), @count)
 
-  mean else panic("a mean of finite numbers is finite")
+  floats.nearest(@digits, @exponent, @count)
 }

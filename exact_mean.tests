@@ -27,8 +27,6 @@ test "the smallest of numbers can decide which way a mean is rounded" {
   expect mean([2.0, 2.0, 2.0 * F64.epsilon(), smallest]) == 1.0 + F64.epsilon()
 }
 
-type Finite = F64 where it.is_finite()
-
 test "the mean of one number, however often it's repeated, is that number" (
   number: Finite,
   more: u8,
