@@ -57,55 +57,18 @@ fn Tree.pool_levels(self, scores: [F64]) -> List<F64> {
   var levels = copy scores
   var pools_below = List.filled_by(scores.size, _ => Heap<Pool>())
   for node in reverse @top_down {
+    invariant every heap in pools_below { is_ordered(heap) }
+    invariant are_scores(@nodes, levels)
     invariant if was_consistent {
       identical(levels, scores) and every at, heap in pools_below { none_above(heap, scores[at]) }
     }
 
     var below = replace(edit pools_below[node], Heap())
-    var pool = Pool { level: scores[node] }
-    while below.peek() is some(highest) and highest.level > pool.level {
-      invariant if was_consistent {
-        identical(pool.level, scores[node]) and none_above(below, scores[node])
-      }
-
-      pool.take_in(below.pop(is_higher) else panic("the heap has a first pool"))
-    }
-
-    levels[node] = pool.level
-    if @nodes[node].parent is some(parent) {
-      // What's left in `below` is no higher than this pool, so no ancestor takes it in too soon.
-      below.push(pool, is_higher)
-      merge_heaps(edit pools_below[parent], below)
-    }
+    levels[node] = start_pool(scores[node], edit below)
+    if @nodes[node].parent is some(parent) { merge_heaps(edit pools_below[parent], below) }
   }
 
   levels
-}
-
-// The level is the rounded mean of the pool's scores. Most pools have only one, which is the level
-// itself, so `exact` is left out until there's a second.
-type Pool { level: F64, exact: ExactMean? = none } where level.is_finite()
-
-fn is_higher(a: Pool, b: Pool) -> Bool { a.level > b.level }
-
-fn Pool.take_in(edit self, take other: Pool) {
-  var exact = @exact.take() else ExactMean.of(@level)
-  exact.merge(other.exact.take() else ExactMean.of(other.level))
-  self = Pool { level: exact.rounded(), exact }
-}
-
-// Moves the smaller heap's pools into the larger, so that a deep tree doesn't take quadratic time.
-fn merge_heaps(edit heap: Heap<Pool>, take other: Heap<Pool>) {
-  claim every limit: F64 {
-    if none_above(old heap, limit) and none_above(old other, limit) { none_above(heap, limit) }
-  }
-
-  if other.size > heap.size { swap(edit heap, edit other) }
-  for pool in take other.into_list() { heap.push(pool, is_higher) }
-}
-
-spec fn none_above(heap: Heap<Pool>, limit: F64) -> Bool {
-  every pool in heap.items() { pool.level <= limit }
 }
 
 // Whether there's one finite score for each node.

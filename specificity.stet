@@ -3,5 +3,14 @@
 pub module
 
 import ./exact_mean { ExactMean }
+import ./floats { Finite, exact }
 
-part tree, adjustment, descent, examples, calibration, proofs/cycles, proofs/paths
+part tree
+part adjustment
+part pools
+part descent
+part examples
+part calibration
+part proofs/cycles
+part proofs/paths
+part proofs/pools
