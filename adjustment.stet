@@ -27,6 +27,7 @@ pub fn Tree.reconcile(self, scores: [F64]) -> List<F64> fails ScoreError {
   claim succeeds == are_scores(@nodes, scores)
   claim if succeeds { are_scores(@nodes, result) and is_consistent(@nodes, result) }
   claim if succeeds and is_consistent(@nodes, scores) { identical(result, scores) }
+  claim if succeeds { is_smallest_adjustment(@nodes, scores, result) }
 
   if scores.size != @nodes.size { fail :wrong_count(@nodes.size, scores.size) }
   if scores.find_where(score => not score.is_finite()) is some(at) {
@@ -36,7 +37,17 @@ pub fn Tree.reconcile(self, scores: [F64]) -> List<F64> fails ScoreError {
   // A pool that was taken in by another is left with a level that's at least that one's. So capping
   // each node at its parent's score gives it the level of the pool that it ended up in.
   var adjusted = @pool_levels(scores)
-  for node in @top_down {
+  spec levels = adjusted
+  for at, node in @top_down {
+    invariant are_scores(@nodes, adjusted)
+    invariant every i, listed in @top_down {
+      if i < at {
+        is_capped(@nodes, levels, adjusted, listed)
+      } else {
+        identical(adjusted[listed], levels[listed])
+      }
+    }
+
     if @nodes[node].parent is some(parent) and adjusted[node] > adjusted[parent] {
       adjusted[node] = adjusted[parent]
     }
@@ -50,24 +61,45 @@ pub fn Tree.reconcile(self, scores: [F64]) -> List<F64> fails ScoreError {
 fn Tree.pool_levels(self, scores: [F64]) -> List<F64> {
   proved require are_scores(@nodes, scores)
 
-  claim are_scores(@nodes, result)
+  claim are_scores(@nodes, result) and are_best_levels(@nodes, scores, result)
   claim if is_consistent(@nodes, scores) { identical(result, scores) }
 
   spec was_consistent = is_consistent(@nodes, scores)
   var levels = copy scores
   var pools_below = List.filled_by(scores.size, _ => Heap<Pool>())
-  for node in reverse @top_down {
+  spec var progress = no_progress(scores)
+  proof accounting_starts(@nodes, scores, pools_below)
+  for at, node in reverse @top_down {
+    invariant progress.is_done.size == @nodes.size
+      and every i, listed in @top_down { progress.is_done[listed] == (i >= at) }
+    invariant accounts_for_distance(progress, @nodes, scores, levels, pools_below)
     invariant every heap in pools_below { is_ordered(heap) }
     invariant are_scores(@nodes, levels)
     invariant if was_consistent {
-      identical(levels, scores) and every at, heap in pools_below { none_above(heap, scores[at]) }
+      identical(levels, scores) and every i, heap in pools_below { none_above(heap, scores[i]) }
     }
 
+    spec levels_before = levels
+    spec before = pools_below
     var below = replace(edit pools_below[node], Heap())
     levels[node] = start_pool(scores[node], edit below)
+    spec pools = below.items()
     if @nodes[node].parent is some(parent) { merge_heaps(edit pools_below[parent], below) }
+    proof accounting_goes_on(
+      progress,
+      @nodes,
+      scores,
+      levels_before,
+      before,
+      node,
+      levels[node],
+      pools,
+      pools_below,
+    )
+    spec progress = progress.after(@nodes, node, pools)
   }
 
+  proof accounting_ends(progress, @nodes, scores, levels, pools_below)
   levels
 }
 
@@ -81,4 +113,23 @@ pub spec fn is_consistent(nodes: [Node], scores: [F64]) -> Bool {
   scores.size == nodes.size and every at, node in nodes {
     if node.parent is some(parent) { parent < scores.size and scores[at] <= scores[parent] }
   }
+}
+
+// Whether no consistent list of floats is nearer to the scores than this one.
+pub spec fn is_smallest_adjustment(nodes: [Node], scores: [F64], adjusted: [F64]) -> Bool {
+  opaque
+
+  every other: List<F64> {
+    if are_scores(nodes, other) and is_consistent(nodes, other) {
+      squared_distance(scores, adjusted) <= squared_distance(scores, other)
+    }
+  }
+}
+
+// The sum of the squared differences, with no rounding.
+pub spec fn squared_distance(a: [F64], b: [F64]) -> Int {
+  opaque
+
+  range_list(0, min(a.size, b.size))
+    .sum(at => (exact(a[at]) - exact(b[at])) * (exact(a[at]) - exact(b[at])))
 }

@@ -5,12 +5,5 @@ pub module
 import ./exact_mean { ExactMean }
 import ./floats { Finite, exact }
 
-part tree
-part adjustment
-part pools
-part descent
-part examples
-part calibration
-part proofs/cycles
-part proofs/paths
-part proofs/pools
+part tree, adjustment, pools, descent, examples, calibration
+part proofs/cycles, proofs/pools, proofs/least_squares, proofs/paths

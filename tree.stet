@@ -266,14 +266,17 @@ spec fn is_tree(nodes: [Node], root: Int) -> Bool {
   }
 }
 
-// Whether the order has every node, with the shallower ones first.
+// Whether the order has every node once, with the shallower ones first.
 spec fn is_top_down(order: [Size], nodes: [Node]) -> Bool {
-  (every node in order { node < nodes.size })
+  order.size == nodes.size
+    and (every node in order { node < nodes.size })
     and (every node in 0..nodes.size {
       any listed in order { listed == node }
     })
     and every j in 0..order.size {
-      every i in 0..j { nodes[order[i]].depth <= nodes[order[j]].depth }
+      every i in 0..j {
+        order[i] != order[j] and nodes[order[i]].depth <= nodes[order[j]].depth
+      }
     }
 }
 
