@@ -73,6 +73,7 @@ fn Tree.pool_levels(self, scores: [F64]) -> List<F64> {
     invariant progress.is_done.size == @nodes.size
       and every i, listed in @top_down { progress.is_done[listed] == (i >= at) }
     invariant accounts_for_distance(progress, @nodes, scores, levels, pools_below)
+    invariant pools_below.sum(heap => nodes_in(heap)) <= @nodes.size - at
     invariant every heap in pools_below { is_ordered(heap) }
     invariant are_scores(@nodes, levels)
     invariant if was_consistent {

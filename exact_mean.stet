@@ -31,6 +31,8 @@ pub fn ExactMean.of(number: Finite) -> ExactMean {
 
 // Takes in all of the other's numbers.
 pub fn ExactMean.merge(edit self, other: ExactMean) {
+  proved require @count + other.count <= Size.max_items()
+
   claim @total() == (old self).total() + other.total() and @count == old @count + other.count
 
   spec total = @total() + other.total()

@@ -18,8 +18,8 @@ pub UnknownLabel is Shown {
 }
 
 // How a threshold does on some examples. `total_depth` adds up the depths of their answers, right
-// or wrong, so it's larger when they're more specific.
-pub data Report { threshold: Threshold, examples: Size, errors: Size, total_depth: Int }
+// or wrong, so it's larger when they're more specific. It's an i128 so that it can't overflow.
+pub data Report { threshold: Threshold, examples: Size, errors: Size, total_depth: i128 }
 
 // Makes an example from its scores and its true category, which needn't be a leaf.
 pub fn Tree.example(self, scores: [F64], label: Str) -> Example fails ScoreError | UnknownLabel {
@@ -66,7 +66,7 @@ pub fn evaluate(examples: [Example], threshold: Threshold) -> Report {
     threshold,
     examples: examples.size,
     errors: examples.count(example => example.is_wrong_at(threshold)),
-    total_depth: examples.sum(example => example.depth_at(threshold)),
+    total_depth: examples.sum(example => i128(example.depth_at(threshold))),
   }
 }
 
@@ -103,7 +103,9 @@ fn Tree.first_step_away(self, label: Size, end: Size) -> Size? {
 }
 
 fn Tree.parent(self, node: Size) -> Size {
-  @nodes[node].parent else panic("the root has no parent")
+  proved require node < @nodes.size and node != @root
+
+  @nodes[node].parent else never
 }
 
 // Returns the scores of `end` and its ancestors, leaving out the root's.

@@ -72,6 +72,7 @@ fn nearest_bits(digits: Nat, exponent: Exponent, count: Size) -> Int {
 
   proof halves_round_to_nearest(total, whole, halves, step, rounded, count * power(2, scale))
   proof nearest_at_its_scale_is_nearest(rounded, scale, total, count)
+  proof scale_is_in_range(total, count, scale)
   scale * leading_one + rounded
 }
 

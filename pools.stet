@@ -12,9 +12,9 @@ fn is_higher(a: Pool, b: Pool) -> Bool { a.level > b.level }
 // Starts a pool at a node, has it take in the pools below that outscore it, and adds it to the
 // rest. Returns its level.
 fn start_pool(score: Finite, edit below: Heap<Pool>) -> Finite {
-  proved require is_ordered(below)
+  proved require is_ordered(below) and nodes_in(below) < Size.max_items()
 
-  claim is_ordered(below)
+  claim is_ordered(below) and nodes_in(below) == nodes_in(old below) + 1
   claim is_pooled(score, (old below).items(), result, below.items())
   claim if none_above(old below, score) { identical(result, score) and none_above(below, score) }
 
@@ -24,6 +24,7 @@ fn start_pool(score: Finite, edit below: Heap<Pool>) -> Finite {
   proof pooling_starts(score, given.items(), pool)
   while below.peek() is some(highest) and highest.level > pool.level {
     invariant is_ordered(below) and cap.is_finite() and pool.level <= cap and none_above(below, cap)
+    invariant pool.count() + nodes_in(below) == nodes_in(given) + 1
     invariant is_pooled_under(cap, score, given.items(), pool, below.items())
     invariant if none_above(given, score) {
       identical(pool.level, score) and none_above(below, score)
@@ -49,6 +50,8 @@ fn start_pool(score: Finite, edit below: Heap<Pool>) -> Finite {
 }
 
 fn Pool.take_in(edit self, take other: Pool) {
+  proved require @count() + other.count() <= Size.max_items()
+
   claim @is_union_of(old self, other)
 
   var mean = @mean.take() else ExactMean.of(@level)
@@ -61,6 +64,7 @@ fn merge_heaps(edit heap: Heap<Pool>, take other: Heap<Pool>) {
   proved require is_ordered(heap) and is_ordered(other)
 
   claim is_ordered(heap) and is_permutation(heap.items(), (old heap).items() + other.items())
+  claim nodes_in(heap) == nodes_in(old heap) + nodes_in(other)
   claim every limit: F64 {
     if none_above(old heap, limit) and none_above(old other, limit) { none_above(heap, limit) }
   }
@@ -76,6 +80,12 @@ fn merge_heaps(edit heap: Heap<Pool>, take other: Heap<Pool>) {
 }
 
 spec fn is_ordered(heap: Heap<Pool>) -> Bool { is_heap(heap.items(), is_higher) }
+
+spec fn nodes_in(heap: Heap<Pool>) -> Int {
+  claim result >= 0
+
+  heap.items().sum(pool => pool.count())
+}
 
 spec fn none_above(heap: Heap<Pool>, limit: F64) -> Bool {
   every pool in heap.items() { pool.level <= limit }

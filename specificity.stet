@@ -2,6 +2,10 @@
 
 pub module
 
+// A claim only covers the calls that return, and these lines prove that they all do.
+must not panic
+must terminate
+
 import ./exact_mean { ExactMean }
 import ./floats { Finite, exact }
 

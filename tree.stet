@@ -170,10 +170,13 @@ fn depths_below(root: Size, parents: [Size?]) -> List<Size> fails Cycle {
   depths[root] = 0
   for start in 0..parents.size {
     invariant trail.is_empty() and known_depths_fit(depths, parents, root)
+    invariant are_counted(depths) and every earlier in 0..start { depths[earlier] is not none }
 
     var node: Size = start
     while depths[node] is none {
       invariant node < parents.size and climbs_to(node, trail, parents)
+
+      invariant (trail.first() else node) == start
 
       // A climb that's longer than the tree is large has been going around a cycle.
       if trail.size >= parents.size {
@@ -182,18 +185,20 @@ fn depths_below(root: Size, parents: [Size?]) -> List<Size> fails Cycle {
       }
 
       trail.push(node)
-      node = parents[node] else panic("only the root has no parent")
+      node = parents[node] else never
     }
 
     while trail.pop() is some(below) {
       invariant node < parents.size and climbs_to(node, trail, parents)
+      invariant (trail.first() else node) == start and depths[node] is not none
+      invariant are_counted(depths) and every earlier in 0..start { depths[earlier] is not none }
 
-      depths[below] = 1 + (depths[node] else panic("the node above has its depth"))
+      depths[below] = 1 + (depths[node] else never)
       node = below
     }
   }
 
-  depths.map(depth => depth else panic("every node was climbed from"))
+  depths.map(depth => depth else never)
 }
 
 fn by_depth(nodes: [Node]) -> List<Size> {
@@ -285,6 +290,13 @@ spec fn climbs_to(end: Int, trail: [Size], parents: [Size?]) -> Bool {
     node < parents.size
       and parents[node] is some(above)
       and above == if at + 1 < trail.size { trail[at + 1] } else { end }
+  }
+}
+
+// Whether each known depth is less than the number that are known, which keeps them in range.
+spec fn are_counted(depths: [Size?]) -> Bool {
+  every known in depths {
+    if known is some(depth) { depth < depths.count(other => other is not none) }
   }
 }
 
