@@ -104,9 +104,12 @@ fn Tree.pool_levels(self, scores: [F64]) -> List<F64> {
   levels
 }
 
-// Whether there's one finite score for each node.
+const largest_score = F64.max_value()
+
+// Whether there's one finite score for each node. It avoids `is_finite`, since a `proved require`
+// that calls ordinary code would keep an importer from proving `must not panic`.
 pub spec fn are_scores(nodes: [Node], scores: [F64]) -> Bool {
-  scores.size == nodes.size and every score in scores { score.is_finite() }
+  scores.size == nodes.size and every score in scores { -largest_score <= score <= largest_score }
 }
 
 // Whether no child outscores its parent.

@@ -6,6 +6,9 @@
 import big { Integer, power }
 import ./floats { Exponent, Finite, exact, is_nearest }
 
+// The largest Size.
+pub const max_count = 1 << 56
+
 // Any exponent is right for a zero. This is 0.5's, which keeps a sum with ordinary scores short.
 const exponent_for_zero = 1021
 
@@ -31,7 +34,7 @@ pub fn ExactMean.of(number: Finite) -> ExactMean {
 
 // Takes in all of the other's numbers.
 pub fn ExactMean.merge(edit self, other: ExactMean) {
-  proved require @count + other.count <= Size.max_items()
+  proved require @count + other.count <= max_count
 
   claim @total() == (old self).total() + other.total() and @count == old @count + other.count
 

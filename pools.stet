@@ -12,7 +12,7 @@ fn is_higher(a: Pool, b: Pool) -> Bool { a.level > b.level }
 // Starts a pool at a node, has it take in the pools below that outscore it, and adds it to the
 // rest. Returns its level.
 fn start_pool(score: Finite, edit below: Heap<Pool>) -> Finite {
-  proved require is_ordered(below) and nodes_in(below) < Size.max_items()
+  proved require is_ordered(below) and nodes_in(below) < exact_mean.max_count
 
   claim is_ordered(below) and nodes_in(below) == nodes_in(old below) + 1
   claim is_pooled(score, (old below).items(), result, below.items())
@@ -50,7 +50,7 @@ fn start_pool(score: Finite, edit below: Heap<Pool>) -> Finite {
 }
 
 fn Pool.take_in(edit self, take other: Pool) {
-  proved require @count() + other.count() <= Size.max_items()
+  proved require @count() + other.count() <= exact_mean.max_count
 
   claim @is_union_of(old self, other)
 
@@ -79,7 +79,7 @@ fn merge_heaps(edit heap: Heap<Pool>, take other: Heap<Pool>) {
   }
 }
 
-spec fn is_ordered(heap: Heap<Pool>) -> Bool { is_heap(heap.items(), is_higher) }
+spec fn is_ordered(heap: Heap<Pool>) -> Bool { is_heap(heap.items(), (a, b) => a.level > b.level) }
 
 spec fn nodes_in(heap: Heap<Pool>) -> Int {
   claim result >= 0

@@ -174,7 +174,7 @@ proof fn high_cap_costs_nothing(pools: [Pool], limit: Finite, cap: Int) {
 }
 
 proof fn first_is_highest(pools: [Pool], at: Int) {
-  require is_heap(pools, is_higher), 0 <= at < pools.size
+  require is_heap(pools, (a, b) => a.level > b.level), 0 <= at < pools.size
   decreases at
 
   claim pools[at].level <= pools[0].level
