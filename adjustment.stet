@@ -119,11 +119,11 @@ pub spec fn is_consistent(nodes: [Node], scores: [F64]) -> Bool {
   }
 }
 
-// Whether no consistent list of floats is nearer to the scores than this one.
+// Whether `adjusted` is consistent, and no other consistent floats are nearer to the scores.
 pub spec fn is_smallest_adjustment(nodes: [Node], scores: [F64], adjusted: [F64]) -> Bool {
   opaque
 
-  every other: List<F64> {
+  are_scores(nodes, adjusted) and is_consistent(nodes, adjusted) and every other: List<F64> {
     if are_scores(nodes, other) and is_consistent(nodes, other) {
       squared_distance(scores, adjusted) <= squared_distance(scores, other)
     }
