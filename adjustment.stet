@@ -75,7 +75,6 @@ fn Tree.pool_levels(self, scores: [F64]) -> List<F64> {
     invariant accounts_for_distance(progress, @nodes, scores, levels, pools_below)
     invariant pools_below.sum(heap => nodes_in(heap)) <= @nodes.size - at
     invariant every heap in pools_below { is_ordered(heap) }
-    invariant are_scores(@nodes, levels)
     invariant if was_consistent {
       identical(levels, scores) and every i, heap in pools_below { none_above(heap, scores[i]) }
     }

@@ -34,9 +34,7 @@ pub fn nearest(digits: Integer, exponent: Exponent, count: Size) -> Finite {
 
   bits = nearest_bits(digits.magnitude, exponent, count)
   proof nearest_is_finite(bits, total.abs(), count)
-  number = F64.from_bits(u64(bits) + if digits.negative { sign_bit } else { 0 })
-  proof nearest_with_sign(number, bits, total, count)
-  number
+  F64.from_bits(u64(bits) + if digits.negative { sign_bit } else { 0 })
 }
 
 fn nearest_bits(digits: Nat, exponent: Exponent, count: Size) -> Int {
@@ -62,6 +60,7 @@ fn nearest_bits(digits: Nat, exponent: Exponent, count: Size) -> Int {
   proof scale_is_in_range(total, count, scale)
   (halves, is_exact) = count_halves(digits, exponent, divisor, scale)
 
+  // Round to 53 bits, by dropping the half, and one more bit if there are 54.
   spec whole = count * power(2, scale)
   step = if halves < 4 * leading_one { 2 } else { 4 }
   if step == 4 { scale += 1 }

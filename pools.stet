@@ -21,7 +21,6 @@ fn start_pool(score: Finite, edit below: Heap<Pool>) -> Finite {
   spec given = below
   spec var cap = F64.max_value()
   var pool = Pool { level: score }
-  proof pooling_starts(score, given.items(), pool)
   while below.peek() is some(highest) and highest.level > pool.level {
     invariant is_ordered(below) and cap.is_finite() and pool.level <= cap and none_above(below, cap)
     invariant pool.count() + nodes_in(below) == nodes_in(given) + 1

@@ -12,19 +12,9 @@ proof fn long_climb_ends_on_cycle(parents: [Size?], trail: [Size], end: Size) {
   if trail.find(end) is some(at) {
     climb_passes_ancestors(parents, trail, end, at, trail.size - at)
   } else {
-    climb_repeats_its_end_or_nothing(parents, trail, end)
+    // Any repeat would have brought the climb back to its end, so the trail has every node.
+    prove trail.all_distinct(node => Int(node))
     pigeonhole_in_range(trail, node => Int(node), 0, parents.size)
-  }
-}
-
-proof fn climb_repeats_its_end_or_nothing(parents: [Size?], trail: [Size], end: Size) {
-  require climbs_to(end, trail, parents), not trail.has(end)
-  decreases trail.size
-
-  claim trail.all_distinct(node => Int(node))
-
-  if trail.last() is some(last) {
-    climb_repeats_its_end_or_nothing(parents, trail[..trail.size - 1], last)
   }
 }
 

@@ -119,7 +119,6 @@ proof fn accounting_starts(nodes: [Node], scores: [F64], heaps: [Heap<Pool>]) {
       }
 
       squares_expand(scores, values, costs, scores.size)
-      unfold squared_distance(scores, values)
     }
   }
 }
@@ -178,7 +177,6 @@ proof fn accounting_goes_on(
     accounts_for(values, next, nodes, scores, next_levels, after)
   } by {
     if are_scores(nodes, values) and is_consistent(nodes, values) {
-      prove accounts_for(values, progress, nodes, scores, levels, before)
       cap = cap_of(nodes, values, node)
       costs = open_costs(progress.is_done, scores, before, values)
       next_costs = open_costs(next.is_done, scores, after, values)
@@ -214,10 +212,7 @@ proof fn pools_stand_for_node(
   }
 
   unfold is_pooled(score, below, level, pools)
-  floats.values_are_in_order(value, cap)
-  floats.values_are_in_order(cap, value)
   floats.values_are_in_order(value, level)
-  floats.values_are_in_order(level, value)
   higher_cap_costs_no_more(pools, value, exact(cap))
 }
 
@@ -231,7 +226,6 @@ proof fn higher_cap_costs_no_more(pools: [Pool], low: Finite, high: Int) {
   } by {
     if exact(low) < exact(pool.level) {
       level_is_cheapest(pool, low)
-      floats.factor_keeps_order(pool.count(), high, exact(pool.level))
       midpoint_decides(pool.total(), pool.count(), exact(low), min(exact(pool.level), high))
     }
   }
@@ -263,8 +257,5 @@ proof fn accounting_ends(
           progress.constant == squared_distance(scores, values)
         }
     }
-  } by {
-    prove accounts_for(values, progress, nodes, scores, levels, heaps)
-    prove open_costs(progress.is_done, scores, heaps, values).sum() == 0
   }
 }

@@ -20,16 +20,6 @@ spec fn joint_cost(pool: Pool, rest: [Pool], value: Int) -> Int {
   pool.cost_at(value) + cost_under(value, rest)
 }
 
-proof fn pooling_starts(score: Finite, below: [Pool], pool: Pool) {
-  require identical(pool.level, score), pool.mean is none
-
-  claim is_pooled_under(F64.max_value(), score, below, pool, below)
-
-  prove every value: Finite { exact(value) <= exact(F64.max_value()) } by {
-    floats.values_are_in_order(value, F64.max_value())
-  }
-}
-
 proof fn pooling_goes_on(
   cap: Finite,
   score: F64,
@@ -48,7 +38,6 @@ proof fn pooling_goes_on(
   claim union.level <= top.level
 
   union_is_no_higher(pool, top, union)
-  floats.values_are_in_order(top.level, cap)
   floats.values_are_in_order(top.level, pool.level)
   prove every value: Finite {
     if exact(value) <= exact(top.level) {
@@ -59,7 +48,6 @@ proof fn pooling_goes_on(
   } by {
     high = min(exact(value), exact(cap))
     low = min(exact(value), exact(top.level))
-    unfold is_pooled_under(cap, score, below, pool, before)
     costs_add(pool, top, union, low)
     cost_with_one_more(low, rest, top, before)
     if exact(value) > exact(top.level) {
@@ -105,13 +93,6 @@ proof fn midpoint_decides(total: Int, count: Int, low: Int, high: Int) {
 
   claim if count * (low + high) <= 2 * total { cost(total, count, high) <= cost(total, count, low) }
   claim if count * (low + high) >= 2 * total { cost(total, count, low) <= cost(total, count, high) }
-
-  unfold cost(total, count, low)
-  unfold cost(total, count, high)
-  if low < high {
-    floats.factor_keeps_order(high - low, count * (low + high), 2 * total)
-    floats.factor_keeps_order(high - low, 2 * total, count * (low + high))
-  }
 }
 
 proof fn level_is_cheapest(pool: Pool, other: Finite) {
@@ -124,8 +105,6 @@ proof fn level_is_cheapest(pool: Pool, other: Finite) {
   prove (pool.count() * level - pool.total()).abs()
     <= (pool.count() * exact(other) - pool.total()).abs()
   floats.factor_keeps_order(pool.count(), level, exact(other))
-  floats.factor_keeps_order(pool.count(), exact(other), level)
-  midpoint_decides(pool.total(), pool.count(), min(level, exact(other)), max(level, exact(other)))
 }
 
 proof fn cost_rises_above_level(pool: Pool, low: Finite, high: Int) {
@@ -135,7 +114,6 @@ proof fn cost_rises_above_level(pool: Pool, low: Finite, high: Int) {
 
   level_is_cheapest(pool, low)
   floats.factor_keeps_order(pool.count(), exact(pool.level), high)
-  midpoint_decides(pool.total(), pool.count(), exact(low), high)
 }
 
 proof fn union_is_no_higher(low: Pool, high: Pool, union: Pool) {
@@ -144,7 +122,6 @@ proof fn union_is_no_higher(low: Pool, high: Pool, union: Pool) {
   claim union.level <= high.level
 
   floats.values_are_in_order(high.level, low.level)
-  floats.values_are_in_order(union.level, high.level)
   level_is_cheapest(union, high.level)
   level_is_cheapest(high, union.level)
   level_is_cheapest(low, union.level)

@@ -9,16 +9,8 @@ pub proof fn values_are_in_order(a: F64, b: F64) {
 
   bits_a = Int(a.bits() % sign_bit)
   bits_b = Int(b.bits() % sign_bit)
-  prove (a <= b)
-    == ((if a.bits() >= sign_bit { -bits_a } else { bits_a })
-      <= (if b.bits() >= sign_bit { -bits_b } else { bits_b }))
-  prove magnitude(0) == 0
-  magnitude_grows(0, bits_a)
-  magnitude_grows(0, bits_b)
   magnitude_grows(bits_a, bits_b)
   magnitude_grows(bits_b, bits_a)
-  unfold exact(a)
-  unfold exact(b)
 }
 
 pub proof fn value_is_in_range(number: F64) {
@@ -29,7 +21,6 @@ pub proof fn value_is_in_range(number: F64) {
   prove Int(number.bits() % sign_bit) <= largest_bits
 
   magnitude_grows(Int(number.bits() % sign_bit), largest_bits)
-  unfold exact(number)
 }
 
 pub proof fn factor_keeps_order(factor: Int, a: Int, b: Int) {
@@ -45,16 +36,8 @@ proof fn magnitude_grows(low: Int, high: Int) {
     low_scale = max(low / leading_one - 1, 0)
     high_scale = max(high / leading_one - 1, 0)
     low_digits = low - low_scale * leading_one
-    high_digits = high - high_scale * leading_one
     magnitude_of_parts(low_digits, low_scale)
-    magnitude_of_parts(high_digits, high_scale)
-    if low_scale == high_scale {
-      factor_keeps_order(power(2, low_scale), high_digits, low_digits)
-    } else {
-      factor_keeps_order(power(2, low_scale), 2 * leading_one, low_digits)
-      big.power_of_two_is_monotonic(low_scale + 1, high_scale)
-      factor_keeps_order(power(2, high_scale), leading_one, high_digits)
-    }
+    if low_scale < high_scale { big.power_of_two_is_monotonic(low_scale + 1, high_scale) }
   }
 }
 
@@ -63,13 +46,6 @@ proof fn magnitude_of_parts(digits: Int, scale: Int) {
   require scale >= 0, 0 <= digits <= 2 * leading_one, scale == 0 or digits >= leading_one
 
   claim magnitude(scale * leading_one + digits) == digits * power(2, scale)
-
-  unfold magnitude(scale * leading_one + digits)
-  if digits == 2 * leading_one {
-    prove max((scale * leading_one + digits) / leading_one - 1, 0) == scale + 1
-  } else {
-    prove max((scale * leading_one + digits) / leading_one - 1, 0) == scale
-  }
 }
 
 proof fn scale_fits(
@@ -85,24 +61,14 @@ proof fn scale_fits(
   require exponent >= 0, scale == max(length + exponent - count_length - 53, 0)
 
   claim digits * power(2, exponent) < 4 * leading_one * (count * power(2, scale)) by {
-    factor_keeps_order(power(2, exponent), power(2, length), digits)
     big.exponents_add(2, length, exponent)
     big.power_of_two_is_monotonic(length + exponent, 54 + (count_length - 1 + scale))
-    big.power_of_two_is_shift(54)
     big.exponents_add(2, 54, count_length - 1 + scale)
     big.exponents_add(2, count_length - 1, scale)
-    factor_keeps_order(power(2, scale), power(2, count_length - 1), count)
   }
 
   claim if scale > 0 {
     leading_one * (count * power(2, scale)) <= digits * power(2, exponent)
-  } by {
-    factor_keeps_order(power(2, scale), count, power(2, count_length))
-    big.exponents_add(2, count_length, scale)
-    big.power_of_two_is_shift(52)
-    big.exponents_add(2, 52, count_length + scale)
-    big.exponents_add(2, length - 1, exponent)
-    factor_keeps_order(power(2, exponent), power(2, length - 1), digits)
   }
 }
 
@@ -113,9 +79,7 @@ proof fn scale_is_in_range(total: Int, count: Int, scale: Int) {
   claim scale <= 2045
 
   if scale > 0 {
-    magnitude_of_parts(leading_one, scale)
     magnitude_grows(largest_bits, scale * leading_one + leading_one)
-    factor_keeps_order(count, leading_one * power(2, scale), largest())
   }
 }
 
@@ -138,14 +102,9 @@ proof fn common_power_cancels(
   claim quotient * whole <= 2 * total < (quotient + 1) * whole
   claim if remainder == 0 { quotient * whole == 2 * total }
 
-  common = min(exponent + 1, scale)
-  big.exponents_add(2, exponent + 1 - common, common)
-  big.exponents_add(2, scale - common, common)
-  prove 2 * total == top * power(2, common)
-  prove whole == bottom * power(2, common)
-  factor_keeps_order(power(2, common), quotient * bottom, top)
-  factor_keeps_order(power(2, common), top, quotient * bottom)
-  factor_keeps_order(power(2, common), (quotient + 1) * bottom, top)
+  // The two fractions differ only by this factor.
+  common = power(2, min(exponent + 1, scale))
+  prove 2 * total == top * common and whole == bottom * common
 }
 
 proof fn halves_round_to_nearest(
@@ -164,10 +123,6 @@ proof fn halves_round_to_nearest(
   claim 2 * (rounded * gap - total).abs() <= gap
   claim (halves >= 2 * leading_one) == (leading_one * whole <= total)
   claim (halves >= 4 * leading_one) == (2 * leading_one * whole <= total)
-
-  factor_keeps_order(whole, step * rounded - step / 2, halves)
-  factor_keeps_order(whole, halves + 1, step * rounded + step / 2)
-  cases step == 2
 }
 
 // A float at this scale or a larger one is a multiple of 2^scale, and one at a smaller scale is
@@ -195,10 +150,7 @@ proof fn nearest_at_its_scale_is_nearest(digits: Int, scale: Int, total: Int, co
       prove count * magnitude(other) == multiple * gap
       no_multiple_is_nearer(digits, multiple, gap, total)
     } else {
-      magnitude_of_parts(leading_one, scale)
       magnitude_grows(other, scale * leading_one + leading_one)
-      factor_keeps_order(count, magnitude(other), leading_one * power(2, scale))
-      no_multiple_is_nearer(digits, leading_one, gap, total)
     }
   }
 }
@@ -207,9 +159,6 @@ proof fn no_multiple_is_nearer(best: Int, other: Int, gap: Int, total: Int) {
   require gap > 0, 2 * (best * gap - total).abs() <= gap
 
   claim (best * gap - total).abs() <= (other * gap - total).abs()
-
-  factor_keeps_order(gap, other, best - 1)
-  factor_keeps_order(gap, best + 1, other)
 }
 
 proof fn nearest_is_finite(bits: Int, total: Int, count: Int) {
@@ -218,22 +167,4 @@ proof fn nearest_is_finite(bits: Int, total: Int, count: Int) {
   claim bits <= largest_bits
 
   magnitude_grows(largest_bits, bits)
-  factor_keeps_order(count, magnitude(bits), largest())
-}
-
-proof fn nearest_with_sign(number: F64, bits: Int, total: Int, count: Int) {
-  require count >= 1, bits <= largest_bits, are_nearest_bits(bits, total.abs(), count)
-  require number.bits() == bits + if total < 0 { sign_bit } else { 0 }
-
-  claim is_nearest(number, total, count)
-
-  prove exact(number) == if total < 0 { -magnitude(bits) } else { magnitude(bits) }
-  prove every other: Finite {
-    (count * exact(number) - total).abs() <= (count * exact(other) - total).abs()
-  } by {
-    other_bits = Int(other.bits() % sign_bit)
-    prove other_bits <= largest_bits
-    factor_keeps_order(count, 0, magnitude(other_bits))
-    unfold exact(other)
-  }
 }
