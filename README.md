@@ -45,7 +45,7 @@ demo/main.stet is a longer program. `stet build demo/main.stet -o tmp/demo` buil
 | `tree.reconcile(scores)` | Returns the scores after the smallest squared adjustment that leaves no child above its parent. |
 | `tree.answer(scores, threshold)` | Reconciles the scores, and returns the answer's `name`, `position`, `depth` and adjusted `score`. |
 | `tree.example(scores, label)` | Makes a labeled example. It keeps just one path of the tree, so you can drop the scores. |
-| `evaluate(examples, threshold)` | Reports the number of `errors`, and the `total_depth` of the answers. |
+| `evaluate(examples, threshold)` | Reports the number of `errors`, and the `total_depth` of the answers, which is an i128. |
 | `calibrate(examples, allowance)` | Reports on the lowest threshold within `:errors(count)` or `:rate(share)`. It fails if there are no examples. |
 
 - **Scores** are any finite numbers, one for every category. They needn't add up to anything. A
@@ -63,10 +63,16 @@ Reconciling n scores takes O(n log² n) time at worst. On a typical machine, tha
 1,400 categories and 50 ms for 200,000.
 
 ## What's proved
-These hold for every call that returns, on the floats themselves and with no tolerance.
+These hold for every input, on the floats themselves and with no tolerance.
+- No call panics, and every call ends. Your own program can use the package under `must not panic`
+  and `must terminate`.
+- Categories are accepted just if their names differ, one is the root, every parent is listed and
+  none is its own ancestor. A refusal's reason is true of the category that it names.
 - A tree that's accepted has the names and parents that were given, one root, and no cycle.
 - Any list with one finite score for each category is accepted, and no other is.
 - After adjustment, no child outscores its parent.
+- The adjustment is the smallest: no consistent list of finite floats is nearer to the scores, by the
+  exact sum of squared differences.
 - If the scores were already consistent, they come back bit for bit.
 - Each step down to an answer clears the threshold and outscores its siblings, and no further step
   would.
@@ -76,14 +82,22 @@ These hold for every call that returns, on the floats themselves and with no tol
 - The chosen threshold makes no more errors than are allowed. No other threshold within the
   allowance is lower, or gives any example a deeper answer.
 
+The proofs stop at these points.
+- They assume the claims of Stet's standard library and of its big integers.
+- A call can still run out of memory.
+- A NaN threshold, a rate outside 0 to 1 or a negative count of errors is stopped by its type, at run
+  time, in the calling code.
+- A distance is measured by `exact` in floats.stet, which reads a float's value from its bits. That
+  it keeps the floats' order is proved, and that it's their IEEE 754 value is tested.
+
 ## What's only tested
-- That the adjustment is the smallest, with each score rounded once from the exact optimum. It's
-  compared bit for bit with an exhaustive search in exact arithmetic on trees of up to 7 nodes, and
-  checked against the conditions for an optimum on trees of up to 200,000.
+- That each adjusted score is the optimum over the real numbers, rounded once, with a tie going to
+  the even float. It's compared bit for bit with an exhaustive search on trees of up to 7 nodes.
+  Where several lists of floats are equally near, the proof doesn't say which is returned.
 - That where only some scores conflict, one that conflicts with no ancestor or descendant is left
   alone.
-- That every valid tree is accepted, and that a refusal gives the right reason.
 - That a rate such as 0.29 allows the 29 errors in 100 that it says, in spite of rounding.
 - That the order of the categories doesn't change an answer.
-- That calls finish, and don't panic on valid input. A pooled score is checked to be finite at run
-  time.
+
+test/large.stet also checks, with no tolerance, that the built code's adjustment is the smallest on
+trees of 200,000 nodes. The times above are measured there, and aren't proved.
