@@ -15,6 +15,6 @@ if echo "$added" | grep -E 'calls? of `panic`|unproved guard|may not terminate';
 
 printf 'must not panic\nmust terminate\n\n' > src/main.stet
 sed -n '/^```stet/,/^```$/p' "$package/README.md" | grep -v '^```' >> src/main.stet
-stet prove
+stet prove --thorough
 stet run > printed
 printf '[1, 0.1, 0.7, 0.7, 0.2]\n0.6, with 0 errors\ndog\n' | diff - printed
