@@ -44,6 +44,11 @@ test "a rate allows what it says in decimal" {
   }
 }
 
+test "a rate of a huge number of examples is counted at once" {
+  expect Allowance.rate(0.05).max_errors(1_000_000_000_000_000) == 50_000_000_000_000
+  expect Allowance.rate(1.0).max_errors(1 << 56) == 1 << 56
+}
+
 test "no examples, or a rate that isn't a share, is refused" {
   expect calibrate([], :errors(0)) fails NoExamples {}
   expect Rate.of(each(-0.1, 5.0, F64.nan())) is none
