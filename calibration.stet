@@ -67,9 +67,7 @@ pub fn Allowance.max_errors(self, examples: Size) -> Size {
     :rate(rate) => {
       // Multiplying would allow only 28 errors in 100 at a rate of 0.29, as the product rounds
       // down.
-      var count = 0
-      while count < examples and share(count + 1, examples) <= rate { count += 1 }
-      count
+      examples.partition_point(count => share(count + 1, examples) <= rate)
     }
   }
 }

@@ -44,6 +44,12 @@ test "a rate allows what it says in decimal" {
   }
 }
 
+test "so does one with six places, among billions of examples" (drawn: u32, examples: u32) {
+  millionths = Int(drawn) % 1_000_001
+  expect Allowance.rate(F64(millionths) / 1e6).max_errors(examples)
+    == millionths * examples / 1_000_000
+}
+
 test "a rate of a huge number of examples is counted at once" {
   expect Allowance.rate(0.05).max_errors(1_000_000_000_000_000) == 50_000_000_000_000
   expect Allowance.rate(1.0).max_errors(1 << 56) == 1 << 56
