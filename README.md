@@ -81,6 +81,9 @@ These hold for every input, on the floats themselves and with no tolerance.
   ancestor counted as correct.
 - The chosen threshold makes no more errors than are allowed. No other threshold within the
   allowance is lower, or gives any example a deeper answer.
+- A rate with up to four decimal places, among up to 4 billion examples, allows no more than that
+  share of errors, and allows any count that's under it. For any rate, the share that's allowed is
+  within it once it's rounded to a float, and one more error wouldn't be.
 
 The proofs stop at these points.
 - They assume the claims of Stet's standard library and of its big integers.
@@ -96,7 +99,8 @@ The proofs stop at these points.
   Where several lists of floats are equally near, the proof doesn't say which is returned.
 - That where only some scores conflict, one that conflicts with no ancestor or descendant is left
   alone.
-- That a rate such as 0.29 allows the 29 errors in 100 that it says, in spite of rounding.
+- That a rate allows a share that's exactly equal to it, as 0.29 does 29 errors in 100, in spite of
+  rounding.
 - That the order of the categories doesn't change an answer.
 
 test/large.stet also checks, with no tolerance, that the built code's adjustment is the smallest on

@@ -55,8 +55,8 @@ pub fn Allowance.max_errors(self, examples: Size) -> Size {
   claim match self {
     :errors(count) => result == count
     :rate(rate) => result <= examples
-      and (result == 0 or share(result, examples) <= rate)
-      and (result == examples or not (share(result + 1, examples) <= rate))
+      and (result == 0 or F64(result) / F64(examples) <= rate)
+      and (result == examples or F64(result + 1) / F64(examples) > rate)
   }
 
   // The number of examples can be huge, so the work may only grow with its digits.
@@ -67,12 +67,28 @@ pub fn Allowance.max_errors(self, examples: Size) -> Size {
     :rate(rate) => {
       // Multiplying would allow only 28 errors in 100 at a rate of 0.29, as the product rounds
       // down.
-      examples.partition_point(count => share(count + 1, examples) <= rate)
+      examples.partition_point(count => F64(count + 1) / F64(examples) <= rate)
     }
   }
 }
 
-fn share(part: Int, whole: Int) -> F64 { F64(part) / F64(whole) }
+// A rate with up to four decimal places never allows more errors than it says, in exact arithmetic,
+// and it allows every count that's under that.
+pub proof fn a_rate_keeps_to_its_share(rate: Rate, in_ten_thousand: u16, examples: u32) {
+  require in_ten_thousand <= 10_000, rate == F64(in_ten_thousand) / 1e4
+
+  spec allowed = Allowance.rate(rate).max_errors(examples)
+
+  claim allowed * 10_000 <= in_ten_thousand * examples <= (allowed + 1) * 10_000
+
+  if allowed > 0 {
+    shares_keep_their_order(u32(allowed), examples, in_ten_thousand)
+  }
+
+  if allowed < examples {
+    shares_keep_their_order(u32(allowed + 1), examples, in_ten_thousand)
+  }
+}
 
 // A threshold leaves at most `size - to_prevent` of the sorted mistakes above it just if it reaches
 // the last of the first `to_prevent`.

@@ -11,4 +11,4 @@ import ./exact_mean { ExactMean }
 import ./floats { Finite, exact }
 
 part tree, adjustment, pools, descent, examples, calibration
-part proofs/cycles, proofs/pools, proofs/least_squares, proofs/paths
+part proofs/cycles, proofs/pools, proofs/least_squares, proofs/paths, proofs/rates
