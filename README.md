@@ -69,7 +69,8 @@ These hold for every input, on the floats themselves and with no tolerance.
 - Categories are accepted just if their names differ, one is the root, every parent is listed and
   none is its own ancestor. A refusal's reason is true of the category that it names.
 - A tree that's accepted has the names and parents that were given, one root, and no cycle.
-- Any list with one finite score for each category is accepted, and no other is.
+- Any list with one finite score for each category is accepted, and no other is. When scores or a
+  label are refused, the reason is true.
 - After adjustment, no child outscores its parent.
 - The adjustment is the smallest: no consistent list of finite floats is nearer to the scores, by the
   exact sum of squared differences.

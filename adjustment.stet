@@ -25,6 +25,7 @@ pub ScoreError is Shown {
 // is the exact optimum, rounded to the nearest float. Both lists are in the order of `nodes`.
 pub fn Tree.reconcile(self, scores: [F64]) -> List<F64> fails ScoreError {
   claim succeeds == are_scores(@nodes, scores)
+  claim if fails error { is_fault_of_scores(error, @nodes, scores) }
   claim if succeeds { are_scores(@nodes, result) and is_consistent(@nodes, result) }
   claim if succeeds and is_consistent(@nodes, scores) { identical(result, scores) }
   claim if succeeds { is_smallest_adjustment(@nodes, scores, result) }
@@ -109,6 +110,17 @@ const largest_score = F64.max_value()
 // that calls ordinary code would keep an importer from proving `must not panic`.
 pub spec fn are_scores(nodes: [Node], scores: [F64]) -> Bool {
   scores.size == nodes.size and every score in scores { -largest_score <= score <= largest_score }
+}
+
+// Whether what the error says about the scores is true.
+pub spec fn is_fault_of_scores(error: ScoreError, nodes: [Node], scores: [F64]) -> Bool {
+  match error {
+    :wrong_count(expected, given) =>
+      expected == nodes.size and given == scores.size and given != expected
+    :not_finite(name) => any at, score in scores {
+      at < nodes.size and nodes[at].name == name and not score.is_finite()
+    }
+  }
 }
 
 // Whether no child outscores its parent.

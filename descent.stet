@@ -12,6 +12,7 @@ pub data Answer { name: Text, position: Size, depth: Size, score: F64 }
 // that child clears the threshold and doesn't tie with a sibling. The root needs no evidence.
 pub fn Tree.answer(self, scores: [F64], threshold: Threshold) -> Answer fails ScoreError {
   claim succeeds == are_scores(@nodes, scores)
+  claim if fails error { is_fault_of_scores(error, @nodes, scores) }
   claim if succeeds and @reconcile(scores) returns adjusted {
     @is_answer(adjusted, threshold, result.position)
       and result.name == @nodes[result.position].name

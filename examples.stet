@@ -24,6 +24,8 @@ pub data Report { threshold: Threshold, examples: Size, errors: Size, total_dept
 // Makes an example from its scores and its true category, which needn't be a leaf.
 pub fn Tree.example(self, scores: [F64], label: Str) -> Example fails ScoreError | UnknownLabel {
   claim succeeds == (are_scores(@nodes, scores) and @position(label) is not none)
+  claim if fails ScoreError(error) { is_fault_of_scores(error, @nodes, scores) }
+  claim if fails UnknownLabel(error) { error.label == label and @position(label) is none }
   claim if succeeds and @reconcile(scores) returns adjusted and @position(label) is some(truth) {
     every threshold: Threshold {
       every answer in 0..@nodes.size {
