@@ -74,7 +74,8 @@ These hold for every input, on the floats themselves and with no tolerance.
 - After adjustment, no child outscores its parent.
 - The adjustment is the smallest: no consistent list of finite floats is nearer to the scores, by the
   exact sum of squared differences.
-- If the scores were already consistent, they come back bit for bit.
+- If the scores were already consistent, they come back bit for bit. Where only some conflict, one
+  that conflicts with no ancestor or descendant keeps its value.
 - Each step down to an answer clears the threshold and outscores its siblings, and no further step
   would.
 - Raising the threshold gives the same answer or one of its ancestors.
@@ -98,8 +99,6 @@ The proofs stop at these points.
 - That each adjusted score is the optimum over the real numbers, rounded once, with a tie going to
   the even float. It's compared bit for bit with an exhaustive search on trees of up to 7 nodes.
   Where several lists of floats are equally near, the proof doesn't say which is returned.
-- That where only some scores conflict, one that conflicts with no ancestor or descendant is left
-  alone.
 - That a rate allows a share that's exactly equal to it, as 0.29 does 29 errors in 100, in spite of
   rounding.
 - That the order of the categories doesn't change an answer.

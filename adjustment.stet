@@ -148,3 +148,23 @@ pub spec fn squared_distance(a: [F64], b: [F64]) -> Int {
   range_list(0, min(a.size, b.size))
     .sum(at => (exact(a[at]) - exact(b[at])) * (exact(a[at]) - exact(b[at])))
 }
+
+// A score that's above none of its ancestors, and below none of its descendants, is left alone,
+// whatever conflicts there are elsewhere.
+pub proof fn a_score_in_no_conflict_is_left_alone(tree: Tree, scores: [F64], node: Size) {
+  require node < scores.size
+  require every other, score in scores {
+    if tree.covers(other, node) { score >= scores[node] }
+  }
+
+  require every other, score in scores {
+    if tree.covers(node, other) { score <= scores[node] }
+  }
+
+  claim if tree.reconcile(scores) returns adjusted { adjusted[node] == scores[node] }
+
+  if tree.reconcile(scores) returns adjusted {
+    only_a_descendant_raises(tree, scores, adjusted, node)
+    only_an_ancestor_lowers(tree, scores, adjusted, node)
+  }
+}

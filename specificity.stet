@@ -11,4 +11,5 @@ import ./exact_mean { ExactMean }
 import ./floats { Finite, exact }
 
 part tree, adjustment, pools, descent, examples, calibration
-part proofs/cycles, proofs/pools, proofs/least_squares, proofs/paths, proofs/rates
+part proofs/cycles, proofs/pools, proofs/least_squares, proofs/left_alone
+part proofs/paths, proofs/rates
