@@ -97,8 +97,9 @@ The proofs stop at these points.
 
 ## What's only tested
 - That each adjusted score is the optimum over the real numbers, rounded once, with a tie going to
-  the even float. It's compared bit for bit with an exhaustive search on trees of up to 7 nodes.
-  Where several lists of floats are equally near, the proof doesn't say which is returned.
+  the even float. It's compared, with no tolerance, with an exhaustive search on trees of up to 7
+  nodes, and with another exact method on trees of up to 200. Where several lists of floats are
+  equally near, the proof doesn't say which is returned.
 - That a rate allows a share that's exactly equal to it, as 0.29 does 29 errors in 100, in spite of
   rounding.
 - That the order of the categories doesn't change an answer.

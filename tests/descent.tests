@@ -1,6 +1,8 @@
 import random
 import specificity { Answer, Category, Threshold, Tree }
-import ./worlds { animals, is_at_or_above, random_tenths, random_tree, tree_of }
+import ./worlds {
+  Spread, animals, is_at_or_above, random_scores, random_tenths, random_tree, tree_of,
+}
 
 const torn_between_terriers: List<F64> = [1.0, 0.95, 0.05, 0.8, 0.15, 0.42, 0.38]
 
@@ -56,14 +58,27 @@ test "raising the threshold only moves an answer toward the root" (seed: u64) {
 test "the order of the categories makes no difference" (seed: u64) {
   var rng = random.new(seed)
   tree = random_tree(edit rng, 20)
-  scores = random_tenths(edit rng, tree)
+  tenths = random_tenths(edit rng, tree)
+  threshold = F64(rng.below(6)) / 10.0
+  expect_same_when_shuffled(edit rng, tree, tenths, threshold)
+  for spread in Spread.all {
+    scores = random_scores(edit rng, tree, spread)
+    expect_same_when_shuffled(edit rng, tree, scores, -F64.infinity())
+  }
+}
+
+fn expect_same_when_shuffled(
+  edit rng: random.Rng,
+  tree: Tree,
+  scores: [F64],
+  threshold: Threshold,
+) {
   var order = List.filled_by(scores.size, at => at)
   rng.shuffle(edit order)
   shuffled = Tree(order.map(at => {
     Category { name: "{at}", parent: tree.nodes[at].parent.map(parent => "{parent}") }
   }))
 
-  threshold = F64(rng.below(6)) / 10.0
   before = tree.answer(scores, threshold)
   after = shuffled.answer(order.map(at => scores[at]), threshold)
   expect after.name == before.name and after.score == before.score

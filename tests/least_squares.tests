@@ -1,5 +1,6 @@
-// Checks that no smaller squared adjustment would do, in two ways that share nothing with the
-// package's own: by trying every candidate on small trees, and by a certificate on large ones.
+// Checks that no smaller squared adjustment would do, in three ways that share nothing with the
+// package's own: by trying every candidate on small trees, and on large ones by splitting them and
+// by a certificate.
 
 import big { Integer }
 import random
@@ -96,6 +97,58 @@ test "scores of any size get the exact optimum" (seed: u64, numbers: [Finite; ma
   tree = random_tree(edit rng, max_nodes)
   scores = numbers[..tree.nodes.size].map(number => F64(number))
   expect tree.reconcile(scores) == nearest_consistent(tree, scores)
+}
+
+// Splits the nodes into those that belong above their mean and the rest, and then each of those
+// groups in turn. A group that doesn't split sits at its mean, which is only then rounded.
+fn nearest_by_splitting(tree: Tree, scores: [F64]) -> List<F64> {
+  places = scores.map(binary_places).max() else 0
+  exact = scores.map(score => scaled(score, places))
+  one = Integer.from_int(common_multiple).shl(places)
+  top_down = List.filled_by(scores.size, node => node).sorted_by(node => tree.nodes[node].depth)
+  var nearest = copy scores, groups: List<List<Int>> = [top_down]
+  while groups.pop() is some(group) {
+    var sum = Integer.from_int(0)
+    for node in group { sum = sum.add(exact[node]) }
+
+    upper = nodes_above_mean(tree, exact, group, sum)
+    if upper.is_empty() {
+      mean = sum.divide_to_float(one.mul_int(group.size)) else panic("a mean is finite")
+      for node in group { nearest[node] = mean }
+    } else {
+      groups.push(group.filter(node => upper.has(node)))
+      groups.push(group.filter(node => not upper.has(node)))
+    }
+  }
+
+  nearest
+}
+
+// The nodes whose scores exceed the group's mean by the most in all, where a node can only be
+// chosen along with its ancestors in the group. The group lists parents before their children.
+fn nodes_above_mean(tree: Tree, scores: [Integer], group: [Int], sum: Integer) -> Set<Int> {
+  var excess = Map.of(group, node => (node, scores[node].mul_int(group.size).sub(sum)))
+  for node in reverse group {
+    if excess[node].sign() > 0 and tree.nodes[node].parent is some(parent) and excess.has(parent) {
+      excess[parent] = excess[parent].add(excess[node])
+    }
+  }
+
+  var upper = Set<Int>()
+  for node in group {
+    is_held_down =
+      tree.nodes[node].parent is some(parent) and excess.has(parent) and not upper.has(parent)
+    if excess[node].sign() > 0 and not is_held_down { upper.add(node) }
+  }
+
+  upper
+}
+
+test "in a large tree, each score is the exact optimum, rounded once" (seed: u64, spread: Spread) {
+  var rng = random.new(seed)
+  tree = random_tree(edit rng, 200)
+  scores = random_scores(edit rng, tree, spread)
+  expect tree.reconcile(scores) == nearest_by_splitting(tree, scores)
 }
 
 test "in a large tree, no group of scores would be nearer at the next float" (seed: u64) {
