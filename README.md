@@ -47,17 +47,21 @@ demo/main.stet is a longer program. `stet build demo/main.stet -o tmp/demo` buil
 | `tree.example(scores, label)` | Makes a labeled example. It keeps just one path of the tree, so you can drop the scores. |
 | `evaluate(examples, threshold)` | Reports the number of `errors`, and the `total_depth` of the answers, which is an i128. |
 | `calibrate(examples, allowance)` | Reports on the lowest threshold within `:errors(count)` or `:rate(share)`. It fails if there are no examples. |
+| `allowance.max_errors(count)` | Returns how many errors an allowance permits among that many examples. |
 
 - **Scores** are any finite numbers, one for every category. They needn't add up to anything. A
   list of the wrong length, or with a NaN or an infinity, is refused.
 - **An answer** starts at the root, and moves to the best child for as long as that child's adjusted
-  score is *above* the threshold. It stops if the best children tie. The root needs no evidence.
+  score is *above* the threshold. It stops if the best children tie. The root needn't clear the
+  threshold, but its score is adjusted like any other. So don't give it, or any parent, 0 as a
+  placeholder: that pulls its children down, and can make them tie.
 - **An error** is an answer that's neither the label nor one of its ancestors.
 - **The chosen threshold** is negative infinity if even the deepest answers are within the
   allowance. The allowance holds for the examples that you gave. New inputs may do worse, so check
   the threshold with `evaluate` on examples that it wasn't chosen from.
-- **A threshold that's NaN, or a rate outside 0 to 1, panics.** Check one that comes from outside
-  with `Threshold.of(number)` or `Rate.of(number)`, which return none for those.
+- **A threshold that's NaN, a rate outside 0 to 1, or a count of errors outside 0 to 2^56, panics.**
+  Check one that comes from outside with `Threshold.of(number)`, `Rate.of(number)` or
+  `Size.of(number)`, which return none for those.
 
 Reconciling n scores takes O(n log² n) time at worst. On a typical machine, that's about 0.2 ms for
 1,400 categories and 50 ms for 200,000.
@@ -85,13 +89,15 @@ These hold for every input, on the floats themselves and with no tolerance.
   allowance is lower, or gives any example a deeper answer.
 - A rate with up to four decimal places, among up to 4 billion examples, allows no more than that
   share of errors, and allows any count that's under it. For any rate, the share that's allowed is
-  within it once it's rounded to a float, and one more error wouldn't be.
+  within it once it's rounded to a float, and one more error wouldn't be. Counting them takes at
+  most 64 steps, however many examples there are.
 
 The proofs stop at these points.
-- They assume the claims of Stet's standard library and of its big integers.
+- They assume the claims of Stet's standard library and of its big integers, and that some unproved
+  library code works as its authors say.
 - A call can still run out of memory.
-- A NaN threshold, a rate outside 0 to 1 or a negative count of errors is stopped by its type, at run
-  time, in the calling code.
+- A NaN threshold, or a rate or a count of errors that's out of range, is stopped by its type, at
+  run time, in the calling code.
 - A distance is measured by `exact` in floats.stet, which reads a float's value from its bits. That
   it keeps the floats' order is proved, and that it's their IEEE 754 value is tested.
 
