@@ -81,6 +81,7 @@ pub proof fn a_rate_keeps_to_its_share(rate: Rate, in_ten_thousand: u16, example
 
   claim allowed * 10_000 <= in_ten_thousand * examples <= (allowed + 1) * 10_000
 
+  // In floats, this count is within the rate, and the next one is over it.
   if allowed > 0 {
     shares_keep_their_order(u32(allowed), examples, in_ten_thousand)
   }

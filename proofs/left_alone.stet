@@ -12,12 +12,10 @@ proof fn only_a_descendant_raises(tree: Tree, scores: [F64], adjusted: [F64], no
 
   claim adjusted[node] <= scores[node]
 
-  unfold is_smallest_adjustment(tree.nodes, scores, adjusted)
   lowered = range_list(0, scores.size).map(at => {
     if tree.covers(node, at) and adjusted[at] > scores[node] { scores[node] } else { adjusted[at] }
   })
 
-  prove is_consistent(tree.nodes, lowered)
   nothing_moves_back(tree, scores, adjusted, lowered, node)
 }
 
@@ -30,7 +28,6 @@ proof fn only_an_ancestor_lowers(tree: Tree, scores: [F64], adjusted: [F64], nod
 
   claim adjusted[node] >= scores[node]
 
-  unfold is_smallest_adjustment(tree.nodes, scores, adjusted)
   raised = range_list(0, scores.size).map(at => {
     if tree.covers(at, node) and adjusted[at] < scores[node] { scores[node] } else { adjusted[at] }
   })
@@ -41,7 +38,6 @@ proof fn only_an_ancestor_lowers(tree: Tree, scores: [F64], adjusted: [F64], nod
     if tree.covers(at, node) { parent_covers_too(tree, at, node) }
   }
 
-  prove is_consistent(tree.nodes, raised)
   nothing_moves_back(tree, scores, adjusted, raised, node)
 }
 
@@ -60,10 +56,8 @@ proof fn nothing_moves_back(
 
   claim between[node] == adjusted[node]
 
-  unfold is_smallest_adjustment(tree.nodes, scores, adjusted)
   prove squared_distance(scores, adjusted) <= squared_distance(scores, between)
-  unfold squared_distance(scores, adjusted)
-  unfold squared_distance(scores, between)
+
   list_between_is_nearer(scores, adjusted, between, node, scores.size)
 }
 
@@ -95,8 +89,6 @@ proof fn score_between_is_nearer(score: F64, far: F64, near: F64) {
   claim to_near * to_near <= to_far * to_far
   claim if near != far { to_near * to_near < to_far * to_far }
 
-  floats.values_are_in_order(score, near)
-  floats.values_are_in_order(near, score)
   floats.values_are_in_order(near, far)
   floats.values_are_in_order(far, near)
 }
