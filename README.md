@@ -89,8 +89,7 @@ These hold for every input, on the floats themselves and with no tolerance.
   allowance is lower, or gives any example a deeper answer.
 - A rate with up to four decimal places, among up to 4 billion examples, allows no more than that
   share of errors, and allows any count that's under it. For any rate, the share that's allowed is
-  within it once it's rounded to a float, and one more error wouldn't be. Counting them takes at
-  most 64 steps, however many examples there are.
+  within it once it's rounded to a float, and one more error wouldn't be.
 
 The proofs stop at these points.
 - They assume the claims of Stet's standard library and of its big integers, and that some unproved
@@ -108,6 +107,7 @@ The proofs stop at these points.
   equally near, the proof doesn't say which is returned.
 - That a rate allows a share that's exactly equal to it, as 0.29 does 29 errors in 100, in spite of
   rounding.
+- That `max_errors` is quick, however many examples there are.
 - That the order of the categories doesn't change an answer.
 
 test/large.stet also checks, with no tolerance, that the built code's adjustment is the smallest on

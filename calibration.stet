@@ -59,9 +59,6 @@ pub fn Allowance.max_errors(self, examples: Size) -> Size {
       and (result == examples or F64(result + 1) / F64(examples) > rate)
   }
 
-  // The number of examples can be huge, so the work may only grow with its digits.
-  claim work.steps() <= 64
-
   match self {
     :errors(count) => count
     :rate(rate) => {

@@ -6,7 +6,6 @@ pub module
 must not panic
 must terminate
 
-import cost as work  // In this module, `cost` is a squared adjustment.
 import ./exact_mean { ExactMean }
 import ./floats { Finite, exact }
 

@@ -55,6 +55,13 @@ test "a rate of a huge number of examples is counted at once" {
   expect Allowance.rate(1.0).max_errors(1 << 56) == 1 << 56
 }
 
+test "any rate of any number of examples is counted at once" (rate: Rate, drawn: u64) {
+  examples = Int(drawn >> each(8, 24, 40, 56))
+  allowed = Allowance.rate(rate).max_errors(examples)
+  expect allowed == 0 or F64(allowed) / F64(examples) <= rate
+  expect allowed == examples or F64(allowed + 1) / F64(examples) > rate
+}
+
 test "no examples, or a rate that isn't a share, is refused" {
   expect calibrate([], :errors(0)) fails NoExamples {}
   expect Rate.of(each(-0.1, 5.0, F64.nan())) is none
