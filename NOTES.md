@@ -1,18 +1,7 @@
 # Notes
 
 ## Open questions about the spec
-- **When is the evidence "divided"?** We take it to be when no child clears the threshold, or when
-  the best children tie after adjustment. If two children clear it and one is ahead, that one is
-  taken. Stopping whenever two clear it would break rule 4, since a higher threshold could knock
-  one of them out and so go deeper. So at a threshold of 0.5, a terrier at 0.91 is chosen over one
-  at 0.90. The alternative is to ask for a fixed lead over the runner-up, which would keep rule 4.
-- **Should a tie that the adjustment made stop an answer?** We say yes. A parent at 0 with children
-  at 0.99 and 0.5 becomes 0.497 for all three, and no threshold then gives either child. The
-  alternative is to break such a tie by the scores that were given.
-- **Does a score that equals the threshold clear it?** We say no: it has to be above. That way
-  there is a lowest threshold within any allowance.
-- **Is an answer that's more specific than its label an error?** We say yes. Only the label and
-  its ancestors are correct, so "terrier" is wrong for an example that's labeled "dog".
+There are none. The owner's answers to the earlier ones are under Decisions.
 
 ## Rules that must always hold
 1. After adjustment, no child outscores its parent.
@@ -22,3 +11,26 @@
 5. An answer goes as deep as the evidence supports, and no deeper.
 6. The error count for my examples is exact, with an ancestor counted as correct.
 7. The chosen threshold stays within my allowance, and no threshold within it is more specific.
+
+When I give scores for only some of the categories, rules 4 to 7 hold too, and so do these.
+
+8. A category that I leave out never moves a score that I gave. Mine change by the least that makes
+   them agree with each other, and not at all if they already did.
+9. If I name every category and am not refused, I get what the whole list gives.
+10. With either filling, every category that has a score has a parent that scores at least as much,
+    unless it's the root.
+11. No category without a score is ever my answer.
+
+## Decisions
+The owner has settled these.
+- The best child needs no lead beyond being ahead, so 0.91 is chosen over 0.90.
+- A tie stops an answer, even one that was made by adjusting or filling.
+- A score has to be above the threshold to clear it.
+- An answer that's more specific than its label is an error.
+- A threshold or an allowance that's out of range is stopped in the caller.
+
+## Other rules
+- If several pairs are at fault, the refusal is about the first. A pair is checked for an unknown
+  name, a repeated name, a score that isn't finite and a score below zero, in that order.
+- An example's label is checked before its scores.
+- A sum of zeros is positive zero, even if they were all negative zero.
