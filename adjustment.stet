@@ -3,7 +3,8 @@
 //
 // The best adjustment splits the tree into connected pools, and gives each node the mean of its
 // pool's scores. Working up from the leaves, each node starts a pool, which takes in the highest
-// pool that hangs from it for as long as that one has a higher mean.
+// pool that hangs from it for as long as that one has a higher mean. A node that wasn't given a
+// score starts no pool, and passes on the ones that hang from it.
 
 part of specificity
 
@@ -35,6 +36,17 @@ pub fn Tree.reconcile(self, scores: [F64]) -> List<F64> fails ScoreError {
     fail :not_finite(@nodes[at].name)
   }
 
+  @adjust(scores.map(score => some(score)))
+}
+
+// Adjusts the scores that were given. Any other node gets the most that it could score, which is
+// the adjusted score of its nearest given ancestor, or else the largest float.
+fn Tree.adjust(self, scores: [F64?]) -> List<F64> {
+  proved require are_partial_scores(@nodes, scores)
+
+  claim are_scores(@nodes, result) and is_consistent(@nodes, result)
+  claim is_nearest_to_given(@nodes, scores, result)
+
   // A pool that was taken in by another is left with a level that's at least that one's. So capping
   // each node at its parent's score gives it the level of the pool that it ended up in.
   var adjusted = @pool_levels(scores)
@@ -59,17 +71,19 @@ pub fn Tree.reconcile(self, scores: [F64]) -> List<F64> fails ScoreError {
 
 // Returns the level of the pool that each node starts, as it stands before any ancestor takes it
 // in.
-fn Tree.pool_levels(self, scores: [F64]) -> List<F64> {
-  proved require are_scores(@nodes, scores)
+fn Tree.pool_levels(self, scores: [F64?]) -> List<F64> {
+  spec unpooled = scores.map(score => score else largest_score)
+
+  proved require are_partial_scores(@nodes, scores)
 
   claim are_scores(@nodes, result) and are_best_levels(@nodes, scores, result)
-  claim if is_consistent(@nodes, scores) { identical(result, scores) }
+  claim if @are_in_agreement(scores) { identical(result, unpooled) }
 
-  spec was_consistent = is_consistent(@nodes, scores)
-  var levels = copy scores
+  spec was_consistent = @are_in_agreement(scores)
+  var levels = scores.map(score => score else largest_score)
   var pools_below = List.filled_by(scores.size, _ => Heap<Pool>())
   spec var progress = no_progress(scores)
-  proof accounting_starts(@nodes, scores, pools_below)
+  proof accounting_starts(@nodes, scores, levels, pools_below)
   for at, node in reverse @top_down {
     invariant progress.is_done.size == @nodes.size
       and every i, listed in @top_down { progress.is_done[listed] == (i >= at) }
@@ -77,13 +91,14 @@ fn Tree.pool_levels(self, scores: [F64]) -> List<F64> {
     invariant pools_below.sum(heap => nodes_in(heap)) <= @nodes.size - at
     invariant every heap in pools_below { is_ordered(heap) }
     invariant if was_consistent {
-      identical(levels, scores) and every i, heap in pools_below { none_above(heap, scores[i]) }
+      identical(levels, unpooled)
+        and every i, heap in pools_below { none_above(heap, @ceiling(scores, i)) }
     }
 
     spec levels_before = levels
     spec before = pools_below
     var below = replace(edit pools_below[node], Heap())
-    levels[node] = start_pool(scores[node], edit below)
+    if scores[node] is some(score) { levels[node] = start_pool(score, edit below) }
     spec pools = below.items()
     if @nodes[node].parent is some(parent) { merge_heaps(edit pools_below[parent], below) }
     proof accounting_goes_on(
@@ -110,6 +125,13 @@ const largest_score = F64.max_value()
 // that calls ordinary code would keep an importer from proving `must not panic`.
 pub spec fn are_scores(nodes: [Node], scores: [F64]) -> Bool {
   scores.size == nodes.size and every score in scores { -largest_score <= score <= largest_score }
+}
+
+// Whether each node has a finite score or none.
+pub spec fn are_partial_scores(nodes: [Node], scores: [F64?]) -> Bool {
+  scores.size == nodes.size and every entry in scores {
+    if entry is some(score) { -largest_score <= score <= largest_score }
+  }
 }
 
 // Whether what the error says about the scores is true.
@@ -147,6 +169,50 @@ pub spec fn squared_distance(a: [F64], b: [F64]) -> Int {
 
   range_list(0, min(a.size, b.size))
     .sum(at => (exact(a[at]) - exact(b[at])) * (exact(a[at]) - exact(b[at])))
+}
+
+// Whether no score is above that of an ancestor, however many nodes lie between them.
+pub spec fn Tree.are_in_agreement(self, scores: [F64?]) -> Bool {
+  every upper in 0..scores.size {
+    every lower in 0..scores.size {
+      if @covers(upper, lower) and scores[upper] is some(high) and scores[lower] is some(low) {
+        low <= high
+      }
+    }
+  }
+}
+
+// The score of the nearest node at or above this one that has one, or else the largest float.
+pub spec fn Tree.ceiling(self, scores: [F64?], node: Int) -> F64 {
+  decreases @depth_of(node)
+
+  if scores.size != @nodes.size or not 0 <= node < @nodes.size { return largest_score }
+  if scores[node] is some(score) { return score }
+  parent = @nodes[node].parent else return largest_score
+  @ceiling(scores, parent)
+}
+
+// Whether no consistent floats are nearer than `adjusted` to the scores that were given.
+spec fn is_nearest_to_given(nodes: [Node], scores: [F64?], adjusted: [F64]) -> Bool {
+  opaque
+
+  every other: List<F64> {
+    if are_scores(nodes, other) and is_consistent(nodes, other) {
+      squared_change(scores, adjusted) <= squared_change(scores, other)
+    }
+  }
+}
+
+// The sum of the squared differences, with no rounding, over just the scores that were given.
+pub spec fn squared_change(scores: [F64?], values: [F64]) -> Int {
+  opaque
+
+  range_list(0, min(scores.size, values.size)).sum(at => squared_move(scores[at], values[at]))
+}
+
+spec fn squared_move(given: F64?, value: F64) -> Int {
+  score = given else return 0
+  (exact(score) - exact(value)) * (exact(score) - exact(value))
 }
 
 // A score that's above none of its ancestors, and below none of its descendants, is left alone,

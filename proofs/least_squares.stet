@@ -11,11 +11,20 @@ part of specificity
 // Which nodes have been pooled, and the part of the distance that no choice of scores can change.
 spec data Progress { is_done: List<Bool>, constant: Int }
 
-spec fn no_progress(scores: [F64]) -> Progress {
+spec fn no_progress(scores: [F64?]) -> Progress {
   Progress {
     is_done: scores.map(_ => false),
-    constant: range_list(0, scores.size).sum(at => exact(scores[at]) * exact(scores[at])),
+    constant: range_list(0, scores.size).sum(at => own_square(scores[at])),
   }
+}
+
+spec fn own_square(given: F64?) -> Int {
+  if given is some(score) { exact(score) * exact(score) } else { 0 }
+}
+
+// A node that wasn't given a score costs nothing itself, but still holds down the pools below it.
+spec fn node_cost(given: F64?, below: [Pool], value: Int) -> Int {
+  if given is some(score) { subtree_cost(score, below, value) } else { cost_under(value, below) }
 }
 
 // Nothing holds the root's pools down, so their cost is a constant.
@@ -41,27 +50,27 @@ spec fn is_capped(nodes: [Node], levels: [F64], values: [F64], node: Int) -> Boo
     and values[node] == if levels[node] > cap { cap } else { levels[node] }
 }
 
-spec fn are_best_levels(nodes: [Node], scores: [F64], levels: [F64]) -> Bool {
+spec fn are_best_levels(nodes: [Node], scores: [F64?], levels: [F64]) -> Bool {
   opaque
 
   every values: List<F64> {
     if are_scores(nodes, values)
         and is_consistent(nodes, values)
         and (every node in 0..nodes.size { is_capped(nodes, levels, values, node) }) {
-      is_smallest_adjustment(nodes, scores, values)
+      is_nearest_to_given(nodes, scores, values)
     }
   }
 }
 
 // What each node that's still to be pooled costs at these values, with the pools that hang from it.
-spec fn open_costs(is_done: [Bool], scores: [F64], heaps: [Heap<Pool>], values: [F64]) -> [Int] {
+spec fn open_costs(is_done: [Bool], scores: [F64?], heaps: [Heap<Pool>], values: [F64]) -> [Int] {
   require is_done.size == scores.size, heaps.size == scores.size, values.size == scores.size
 
   range_list(0, scores.size).map(node => {
     if is_done[node] {
       0
     } else {
-      subtree_cost(scores[node], heaps[node].items(), exact(values[node]))
+      node_cost(scores[node], heaps[node].items(), exact(values[node]))
     }
   })
 }
@@ -69,7 +78,7 @@ spec fn open_costs(is_done: [Bool], scores: [F64], heaps: [Heap<Pool>], values: 
 spec fn accounts_for_distance(
   progress: Progress,
   nodes: [Node],
-  scores: [F64],
+  scores: [F64?],
   levels: [F64],
   heaps: [Heap<Pool>],
 ) -> Bool {
@@ -82,7 +91,7 @@ spec fn accounts_for(
   values: [F64],
   progress: Progress,
   nodes: [Node],
-  scores: [F64],
+  scores: [F64?],
   levels: [F64],
   heaps: [Heap<Pool>],
 ) -> Bool {
@@ -96,26 +105,27 @@ spec fn accounts_for(
     if is_done { is_capped(nodes, levels, values, node) }
   }
 
-  least <= squared_distance(scores, values)
-    and (not is_at_levels or least == squared_distance(scores, values))
+  least <= squared_change(scores, values)
+    and (not is_at_levels or least == squared_change(scores, values))
 }
 
-proof fn accounting_starts(nodes: [Node], scores: [F64], heaps: [Heap<Pool>]) {
+proof fn accounting_starts(nodes: [Node], scores: [F64?], levels: [F64], heaps: [Heap<Pool>]) {
   require scores.size == nodes.size,
     heaps.size == nodes.size,
     every heap in heaps { heap.size == 0 }
 
-  claim accounts_for_distance(no_progress(scores), nodes, scores, scores, heaps)
+  claim accounts_for_distance(no_progress(scores), nodes, scores, levels, heaps)
 
   prove every values: List<F64> {
-    accounts_for(values, no_progress(scores), nodes, scores, scores, heaps)
+    accounts_for(values, no_progress(scores), nodes, scores, levels, heaps)
   } by {
     if values.size == nodes.size {
       costs = open_costs(no_progress(scores).is_done, scores, heaps, values)
       prove every at in 0..scores.size {
-        costs[at] == cost(exact(scores[at]), 1, exact(values[at]))
+        squared_move(scores[at], values[at]) == own_square(scores[at]) + costs[at]
       } by {
         unfold cost_under(exact(values[at]), heaps[at].items())
+        if scores[at] is some(score) { unfold cost(exact(score), 1, exact(values[at])) }
       }
 
       squares_expand(scores, values, costs, scores.size)
@@ -123,24 +133,21 @@ proof fn accounting_starts(nodes: [Node], scores: [F64], heaps: [Heap<Pool>]) {
   }
 }
 
-proof fn squares_expand(a: [F64], b: [F64], costs: [Int], size: Int) {
+proof fn squares_expand(a: [F64?], b: [F64], costs: [Int], size: Int) {
   require 0 <= size <= a.size, b.size == a.size, costs.size == a.size
-  require every at in 0..a.size { costs[at] == cost(exact(a[at]), 1, exact(b[at])) }
+  require every at in 0..a.size { squared_move(a[at], b[at]) == own_square(a[at]) + costs[at] }
   decreases size
 
-  claim range_list(0, size).sum(at => (exact(a[at]) - exact(b[at])) * (exact(a[at]) - exact(b[at])))
-    == range_list(0, size).sum(at => exact(a[at]) * exact(a[at])) + costs[..size].sum()
+  claim range_list(0, size).sum(at => squared_move(a[at], b[at]))
+    == range_list(0, size).sum(at => own_square(a[at])) + costs[..size].sum()
 
-  if size > 0 {
-    squares_expand(a, b, costs, size - 1)
-    unfold cost(exact(a[size - 1]), 1, exact(b[size - 1]))
-  }
+  if size > 0 { squares_expand(a, b, costs, size - 1) }
 }
 
 proof fn accounting_goes_on(
   progress: Progress,
   nodes: [Node],
-  scores: [F64],
+  scores: [F64?],
   levels: [F64],
   before: [Heap<Pool>],
   node: Int,
@@ -151,7 +158,7 @@ proof fn accounting_goes_on(
   require accounts_for_distance(progress, nodes, scores, levels, before)
   require progress.is_done.size == nodes.size, scores.size == nodes.size, levels.size == nodes.size
   require before.size == nodes.size, after.size == nodes.size, 0 <= node < nodes.size
-  require not progress.is_done[node], is_pooled(scores[node], before[node].items(), level, pools)
+  require not progress.is_done[node], is_passed_up(scores[node], before[node].items(), level, pools)
   require if nodes[node].parent is some(parent) {
     parent < nodes.size
       and parent != node
@@ -196,22 +203,30 @@ proof fn accounting_goes_on(
   }
 }
 
+// Whether `pools` are what a node passes up to its parent.
+spec fn is_passed_up(given: F64?, below: [Pool], level: F64, pools: [Pool]) -> Bool {
+  match given {
+    some(score) => is_pooled(score, below, level, pools)
+    none => level == largest_score and identical(pools, below)
+  }
+}
+
 proof fn pools_stand_for_node(
-  score: F64,
+  given: F64?,
   below: [Pool],
   level: Finite,
   pools: [Pool],
   value: Finite,
   cap: Finite,
 ) {
-  require is_pooled(score, below, level, pools), value <= cap
+  require is_passed_up(given, below, level, pools), value <= cap
 
-  claim cost_under(exact(cap), pools) <= subtree_cost(score, below, exact(value))
+  claim cost_under(exact(cap), pools) <= node_cost(given, below, exact(value))
   claim if value == (if level > cap { cap } else { level }) {
-    cost_under(exact(cap), pools) == subtree_cost(score, below, exact(value))
+    cost_under(exact(cap), pools) == node_cost(given, below, exact(value))
   }
 
-  unfold is_pooled(score, below, level, pools)
+  if given is some(score) { unfold is_pooled(score, below, level, pools) }
   floats.values_are_in_order(value, level)
   higher_cap_costs_no_more(pools, value, exact(cap))
 }
@@ -240,7 +255,7 @@ proof fn costs_of_heaps_add(cap: Int, a: [Pool], b: [Pool], both: [Pool]) {
 proof fn accounting_ends(
   progress: Progress,
   nodes: [Node],
-  scores: [F64],
+  scores: [F64?],
   levels: [F64],
   heaps: [Heap<Pool>],
 ) {
@@ -252,9 +267,9 @@ proof fn accounting_ends(
 
   prove every values: List<F64> {
     if are_scores(nodes, values) and is_consistent(nodes, values) {
-      progress.constant <= squared_distance(scores, values)
+      progress.constant <= squared_change(scores, values)
         and if every node in 0..nodes.size { is_capped(nodes, levels, values, node) } {
-          progress.constant == squared_distance(scores, values)
+          progress.constant == squared_change(scores, values)
         }
     }
   }
