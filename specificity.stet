@@ -9,6 +9,6 @@ must terminate
 import ./exact_mean { ExactMean }
 import ./floats { Finite, exact }
 
-part tree, adjustment, pools, descent, examples, calibration
+part tree, adjustment, pools, descent, examples, calibration, partial, filling
 part proofs/cycles, proofs/pools, proofs/least_squares, proofs/left_alone
 part proofs/paths, proofs/rates

@@ -1,0 +1,43 @@
+// Takes scores for only some of the categories, as pairs of a name and a score.
+
+part of specificity
+
+// Each case with a text names the category that's at fault.
+pub type PairError = no_pairs | unknown_name(Text) | given_twice(Text) | not_finite(Text)
+
+pub PairError is Shown {
+  fn text(self) -> Text {
+    match self {
+      :no_pairs => "at least one category needs a score"
+      :unknown_name(name) => "\"{name}\" has a score, but isn't in the tree"
+      :given_twice(name) => "\"{name}\" has more than one score"
+      :not_finite(name) => "the score for \"{name}\" isn't a finite number"
+    }
+  }
+}
+
+// Makes the smallest squared adjustment that leaves no given score above a given ancestor's, and
+// then fills in the other categories. The result is in the order of `nodes`, and has none for a
+// category with no score at or below it.
+pub fn Tree.reconcile_partial(self, pairs: [(Text, F64)], filling: Filling) -> List<F64?>
+    fails PairError {
+  given = @given_scores(pairs)
+  adjusted = @adjust(given)
+  match filling {
+    :highest => @fill_with_highest(given, adjusted)
+  }
+}
+
+// Checks the pairs, and puts their scores in the order of `nodes`.
+fn Tree.given_scores(self, pairs: [(Text, F64)]) -> List<F64?> fails PairError {
+  if pairs.is_empty() { fail :no_pairs }
+  var given = List<F64?>.filled(@nodes.size, none)
+  for (name, score) in pairs {
+    node = @position(name) else fail :unknown_name(name)
+    if given[node] is not none { fail :given_twice(name) }
+    if not score.is_finite() { fail :not_finite(name) }
+    given[node] = score
+  }
+
+  given
+}

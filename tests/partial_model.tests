@@ -1,0 +1,67 @@
+// Pairs for the other tests, and a slow model of what they reconcile to.
+
+import random
+import specificity { Category, Filling, Tree }
+import ./worlds { is_at_or_above, tree_of }
+
+pub type Pairs = List<(Text, F64)>
+
+pub fn pets() -> Tree {
+  Tree([
+    Category { name: "animal" },
+    Category { name: "cat", parent: "animal" },
+    Category { name: "dog", parent: "animal" },
+    Category { name: "tabby", parent: "cat" },
+    Category { name: "terrier", parent: "dog" },
+    Category { name: "poodle", parent: "dog" },
+    Category { name: "Norfolk", parent: "terrier" },
+    Category { name: "Norwich", parent: "terrier" },
+  ])
+}
+
+// Pairs for one or more of these scores, in any order.
+pub fn random_pairs(edit rng: random.Rng, tree: Tree, scores: [F64]) -> Pairs {
+  var pairs: Pairs = List.filled_by(scores.size, at => (tree.nodes[at].name, scores[at]))
+  rng.shuffle(edit pairs)
+  pairs.truncate(1 + rng.below(pairs.size))
+  pairs
+}
+
+pub fn reconcile_slowly(tree: Tree, pairs: Pairs, filling: Filling) -> List<F64?> {
+  given = Map.of(pairs, ((name, score)) => (Int(tree.position(name) else panic("known")), score))
+  adjusted = adjust_by_subtrees(tree, given)
+  List.filled_by(tree.nodes.size, node => {
+    if adjusted.has(node) { some(adjusted[node]) } else { fill_in(tree, adjusted, node, filling) }
+  })
+}
+
+// With the other nodes removed, the given ones form separate trees, and each has a whole list.
+fn adjust_by_subtrees(tree: Tree, given: Map<Int, F64>) -> Map<Int, F64> {
+  var adjusted = Map<Int, F64>()
+  for top in given.keys().filter(node => given_ancestor(tree, given, node) is none) {
+    members = given.keys().filter(node => is_at_or_above(tree, top, node))
+    subtree = tree_of(members.map(node => members.find(try given_ancestor(tree, given, node))))
+    for at, score in subtree.reconcile(members.map(node => given[node])) {
+      adjusted[members[at]] = score
+    }
+  }
+
+  adjusted
+}
+
+fn fill_in(tree: Tree, adjusted: Map<Int, F64>, node: Int, filling: Filling) -> F64? {
+  above = given_ancestor(tree, adjusted, node)
+  nearest = adjusted.keys()
+    .filter(other => is_at_or_above(tree, node, other))
+    .filter(other => given_ancestor(tree, adjusted, other) == above)
+    .map(other => adjusted[other])
+  if nearest.is_empty() { return none }
+  match filling {
+    :highest => nearest.max()
+  }
+}
+
+fn given_ancestor(tree: Tree, given: Map<Int, F64>, node: Int) -> Int? {
+  parent = try tree.nodes[node].parent
+  if given.has(parent) { parent } else { given_ancestor(tree, given, parent) }
+}
