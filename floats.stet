@@ -23,6 +23,13 @@ pub fn split(number: Finite) -> (Int, Exponent) {
   (if number.bits() >= sign_bit { -digits } else { digits }, exponent)
 }
 
+pub fn to_units(number: Finite) -> Integer {
+  claim result.value() == exact(number)
+
+  (digits, exponent) = split(number)
+  Integer.from_int(digits).shl(exponent)
+}
+
 // Returns the float that's nearest to digits * 2^exponent / count units, or the even one of two.
 // `Integer.divide_to_float` does the same job, but has no claims for a proof to build on.
 pub fn nearest(digits: Integer, exponent: Exponent, count: Size) -> Finite {

@@ -3,7 +3,12 @@
 part of specificity
 
 // Each case with a text names the category that's at fault.
-pub type PairError = no_pairs | unknown_name(Text) | given_twice(Text) | not_finite(Text)
+pub type PairError =
+  | no_pairs
+  | unknown_name(Text)
+  | given_twice(Text)
+  | not_finite(Text)
+  | below_zero(Text)
 
 pub PairError is Shown {
   fn text(self) -> Text {
@@ -12,6 +17,7 @@ pub PairError is Shown {
       :unknown_name(name) => "\"{name}\" has a score, but isn't in the tree"
       :given_twice(name) => "\"{name}\" has more than one score"
       :not_finite(name) => "the score for \"{name}\" isn't a finite number"
+      :below_zero(name) => "the score for \"{name}\" is below zero, so it can't go in a sum"
     }
   }
 }
@@ -21,21 +27,23 @@ pub PairError is Shown {
 // category with no score at or below it.
 pub fn Tree.reconcile_partial(self, pairs: [(Text, F64)], filling: Filling) -> List<F64?>
     fails PairError {
-  given = @given_scores(pairs)
+  given = @given_scores(pairs, filling)
   adjusted = @adjust(given)
   match filling {
     :highest => @fill_with_highest(given, adjusted)
+    :sum => @fill_with_sums(given, adjusted)
   }
 }
 
 // Checks the pairs, and puts their scores in the order of `nodes`.
-fn Tree.given_scores(self, pairs: [(Text, F64)]) -> List<F64?> fails PairError {
+fn Tree.given_scores(self, pairs: [(Text, F64)], filling: Filling) -> List<F64?> fails PairError {
   if pairs.is_empty() { fail :no_pairs }
   var given = List<F64?>.filled(@nodes.size, none)
   for (name, score) in pairs {
     node = @position(name) else fail :unknown_name(name)
     if given[node] is not none { fail :given_twice(name) }
     if not score.is_finite() { fail :not_finite(name) }
+    if filling is :sum and score < 0.0 { fail :below_zero(name) }
     given[node] = score
   }
 

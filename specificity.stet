@@ -6,6 +6,7 @@ pub module
 must not panic
 must terminate
 
+import big { Integer }
 import ./exact_mean { ExactMean }
 import ./floats { Finite, exact }
 

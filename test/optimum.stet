@@ -42,7 +42,7 @@ fn gains_toward(end: F64, scores: [F64], adjusted: [F64]) -> List<Integer> {
 }
 
 // Returns the number times 2^1200, which is always whole.
-fn exactly(number: F64) -> Integer {
+pub fn exactly(number: F64) -> Integer {
   (fraction, exponent) = number.frexp()
   digits = Integer.from_float(fraction.ldexp(53)) else panic("a score is finite")
   digits.shl(1200 + exponent - 53)

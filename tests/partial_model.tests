@@ -1,8 +1,10 @@
 // Pairs for the other tests, and a slow model of what they reconcile to.
 
+import big { Integer }
 import random
 import specificity { Category, Filling, Tree }
-import ./worlds { is_at_or_above, tree_of }
+import /test/optimum { exactly }
+import ./worlds { Spread, is_at_or_above, random_scores, tree_of }
 
 pub type Pairs = List<(Text, F64)>
 
@@ -17,6 +19,12 @@ pub fn pets() -> Tree {
     Category { name: "Norfolk", parent: "terrier" },
     Category { name: "Norwich", parent: "terrier" },
   ])
+}
+
+// A score for each category, which this filling accepts.
+pub fn scores_for(filling: Filling, edit rng: random.Rng, tree: Tree, spread: Spread) -> List<F64> {
+  random_scores(edit rng, tree, spread)
+    .map(score => if filling is :sum { score.abs() } else { score })
 }
 
 // Pairs for one or more of these scores, in any order.
@@ -58,6 +66,13 @@ fn fill_in(tree: Tree, adjusted: Map<Int, F64>, node: Int, filling: Filling) -> 
   if nearest.is_empty() { return none }
   match filling {
     :highest => nearest.max()
+    :sum => {
+      var sum = Integer.from_int(0)
+      for score in nearest { sum = sum.add(exactly(score)) }
+
+      rounded = sum.divide_to_float(exactly(1.0)) else F64.max_value()
+      if above is some(ancestor) { min(rounded, adjusted[ancestor]) } else { rounded }
+    }
   }
 }
 
