@@ -5,7 +5,10 @@ part of specificity
 // A score clears a threshold by being above it, so every score clears negative infinity.
 pub type Threshold = F64 where not it.is_nan()
 
-// The position is in `Tree.nodes`, and the score is the adjusted one.
+// This stands for a category with no score. It clears no threshold, and ties with no real score.
+const no_evidence = -F64.infinity()
+
+// The position is in `Tree.nodes`, and the score is the reconciled one.
 pub data Answer { name: Text, position: Size, depth: Size, score: F64 }
 
 // Reconciles the scores, and then moves from the root to its best child, and so on, for as long as
@@ -20,14 +23,19 @@ pub fn Tree.answer(self, scores: [F64], threshold: Threshold) -> Answer fails Sc
       and result.score == adjusted[result.position]
   }
 
-  adjusted = @reconcile(scores)
+  @answer_from(@reconcile(scores), threshold)
+}
+
+fn Tree.answer_from(self, adjusted: [F64], threshold: Threshold) -> Answer {
+  proved require are_comparable(@nodes, adjusted)
+
   position = @descend(adjusted, threshold)
   node = @nodes[position]
   Answer { name: node.name, position, depth: node.depth, score: adjusted[position] }
 }
 
 fn Tree.descend(self, scores: [F64], threshold: Threshold) -> Size {
-  proved require are_scores(@nodes, scores)
+  proved require are_comparable(@nodes, scores)
 
   claim @is_answer(scores, threshold, result)
   claim terminates
@@ -48,7 +56,7 @@ fn Tree.descend(self, scores: [F64], threshold: Threshold) -> Size {
 
 // Returns, for each node, the child that outscores all of its other children, if there is one.
 fn Tree.leading_children(self, scores: [F64]) -> List<Size?> {
-  proved require are_scores(@nodes, scores)
+  proved require are_comparable(@nodes, scores)
 
   claim result.size == @nodes.size
   claim every parent, leader in result {
@@ -101,6 +109,11 @@ fn Tree.leading_children(self, scores: [F64]) -> List<Size?> {
   }
 
   leaders
+}
+
+// Whether there's one score for each node, and none is NaN.
+spec fn are_comparable(nodes: [Node], scores: [F64]) -> Bool {
+  scores.size == nodes.size and every score in scores { score >= no_evidence }
 }
 
 // Whether the evidence supports this node, and none of its children.

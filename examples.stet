@@ -38,7 +38,22 @@ pub fn Tree.example(self, scores: [F64], label: Str) -> Example fails ScoreError
   }
 
   truth = @position(label) else fail UnknownLabel { label }
-  adjusted = @reconcile(scores)
+  @example_from(@reconcile(scores), truth)
+}
+
+fn Tree.example_from(self, adjusted: [F64], truth: Size) -> Example {
+  proved require are_comparable(@nodes, adjusted) and is_consistent(@nodes, adjusted)
+  proved require truth < @nodes.size
+
+  claim every threshold: Threshold {
+    every answer in 0..@nodes.size {
+      if @is_answer(adjusted, threshold, answer) {
+        result.is_wrong_at(threshold) == not @covers(answer, truth)
+          and result.depth_at(threshold) == @nodes[answer].depth
+      }
+    }
+  }
+
   deepest = @descend(adjusted, -F64.infinity())
   wrong_step = @first_step_away(truth, deepest)
   proof path_decides_every_threshold(self, adjusted, deepest, truth, wrong_step)

@@ -35,6 +35,25 @@ pub fn Tree.reconcile_partial(self, pairs: [(Text, F64)], filling: Filling) -> L
   }
 }
 
+// Reconciles the pairs, and descends as `answer` does. It never takes a category with no score.
+pub fn Tree.answer_partial(
+  self,
+  pairs: [(Text, F64)],
+  filling: Filling,
+  threshold: Threshold,
+) -> Answer fails PairError {
+  @answer_from(as_evidence(@reconcile_partial(pairs, filling)), threshold)
+}
+
+// Makes an example from its pairs and its true category, which needn't have a score.
+pub fn Tree.example_partial(self, pairs: [(Text, F64)], filling: Filling, label: Str) -> Example
+    fails PairError | UnknownLabel {
+  truth = @position(label) else fail UnknownLabel { label }
+  @example_from(as_evidence(@reconcile_partial(pairs, filling)), truth)
+}
+
+fn as_evidence(reconciled: [F64?]) -> List<F64> { reconciled.map(score => score else no_evidence) }
+
 // Checks the pairs, and puts their scores in the order of `nodes`.
 fn Tree.given_scores(self, pairs: [(Text, F64)], filling: Filling) -> List<F64?> fails PairError {
   if pairs.is_empty() { fail :no_pairs }

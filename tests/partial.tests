@@ -1,10 +1,9 @@
+// Results are in the order animal, cat, dog, tabby, terrier, poodle, Norfolk, Norwich.
+
 import random
 import specificity { Filling, PairError }
-import ./partial_model { Pairs, pets, random_pairs, reconcile_slowly, scores_for }
+import ./partial_model { Pairs, leaves, pets, random_pairs, reconcile_slowly, scores_for }
 import ./worlds { Spread, random_tree }
-
-// Results are in the order animal, cat, dog, tabby, terrier, poodle, Norfolk, Norwich.
-const leaves: Pairs = [("Norfolk", 0.375), ("Norwich", 0.25), ("poodle", 0.125), ("tabby", 0.25)]
 
 fn bits_of(scores: [F64?]) -> List<u64?> { scores.map(score => score?.bits()) }
 

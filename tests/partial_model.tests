@@ -21,6 +21,13 @@ pub fn pets() -> Tree {
   ])
 }
 
+pub const leaves: Pairs = [
+  ("Norfolk", 0.375),
+  ("Norwich", 0.25),
+  ("poodle", 0.125),
+  ("tabby", 0.25),
+]
+
 // A score for each category, which this filling accepts.
 pub fn scores_for(filling: Filling, edit rng: random.Rng, tree: Tree, spread: Spread) -> List<F64> {
   random_scores(edit rng, tree, spread)
