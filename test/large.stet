@@ -2,7 +2,7 @@
 // quadratic step or a deep recursion. It prints how long each part took.
 
 import random
-import specificity { Category, Example, Tree, calibrate }
+import specificity { Category, Example, Filling, Tree, calibrate }
 import ./optimum { find_flaw }
 
 const large_tree = 200_000
@@ -44,6 +44,59 @@ fn reconcile_shape(shape: Str, edit rng: random.Rng, parent_of: fn(Int) -> Int) 
     report = calibrate([tree.example(scores, deepest.name)], :errors(0))
     verify(report.errors == 0 and report.total_depth == deepest.depth, "the deepest answer")
   }
+
+  parents = Set.of(tree.nodes.filter_map(node => node.parent))
+  all = List<Size>.filled_by(large_tree, at => at)
+  for (which, given) in [
+    ("leaves", all.filter(node => not parents.has(node))),
+    ("even nodes", all.filter(node => node % 2 == 0)),
+    ("odd nodes", all.filter(node => node % 2 == 1)),
+  ] {
+    for (kind, scores) in [
+      ("random", given.map(_ => rng.float())),
+      ("tiny to huge", given.map(_ => rng.float().ldexp(1024 - rng.below(2100)))),
+    ] {
+      reconcile_some("{shape}, {kind} scores for {which}", tree, given, scores)
+    }
+  }
+}
+
+fn reconcile_some(title: Str, tree: Tree, given: [Size], scores: [F64]) {
+  pairs: List<(Text, F64)> = List.filled_by(given.size, at => ("{given[at]}", scores[at]))
+  expected = with_only(tree, given).reconcile([F64.max_value()] + scores)
+  for filling in Filling.all {
+    start = Clock.monotonic()
+    reconciled = tree.reconcile_partial(pairs, filling)
+    Console.print("{title}, {filling.name}: {(Clock.monotonic() - start).ms()} ms")
+    for at, node in given {
+      verify(reconciled[node] == expected[at + 1], "a given score")
+    }
+
+    for at, node in tree.nodes {
+      if reconciled[at] is some(score) and node.parent is some(parent) {
+        verify(reconciled[parent] is some(above) and score <= above, "a parent's score")
+      }
+    }
+
+    deepest = tree.answer_partial(pairs, filling, -F64.infinity())
+    report = calibrate([tree.example_partial(pairs, filling, deepest.name)], :errors(0))
+    verify(report.errors == 0 and report.total_depth == deepest.depth, "the deepest answer")
+  }
+}
+
+// A tree of just these nodes, which are in rising order, under a new root.
+fn with_only(tree: Tree, kept: [Size]) -> Tree {
+  // This is the new position of the nearest node that's kept, at or above each old one.
+  var nearest = List.filled(tree.nodes.size, 0)
+  for at, node in kept { nearest[node] = at + 1 }
+
+  for at, node in tree.nodes {
+    if nearest[at] == 0 and node.parent is some(parent) { nearest[at] = nearest[parent] }
+  }
+
+  tree_of(kept.size + 1, at => {
+    if tree.nodes[kept[at - 1]].parent is some(parent) { nearest[parent] } else { 0 }
+  })
 }
 
 // The tree has as many nodes as the one over ImageNet's 1,000 classes. Scores are noise, with a
