@@ -54,7 +54,8 @@ demo/main.stet is a longer program. `stet build demo/main.stet -o tmp/demo` buil
 - **An answer** starts at the root, and moves to the best child for as long as that child's adjusted
   score is *above* the threshold. It stops if the best children tie. The root needn't clear the
   threshold, but its score is adjusted like any other. So don't give it, or any parent, 0 as a
-  placeholder: that pulls its children down, and can make them tie.
+  placeholder: that pulls its children down, and can make them tie. Leave it out instead, as in
+  [Scores for only some categories](#scores-for-only-some-categories).
 - **An error** is an answer that's neither the label nor one of its ancestors.
 - **The chosen threshold** is negative infinity if even the deepest answers are within the
   allowance. The allowance holds for the examples that you gave. New inputs may do worse, so check
@@ -65,6 +66,52 @@ demo/main.stet is a longer program. `stet build demo/main.stet -o tmp/demo` buil
 
 Reconciling n scores takes O(n log² n) time at worst. On a typical machine, that's about 0.2 ms for
 1,400 categories and 50 ms for 200,000.
+
+## Scores for only some categories
+If your classifier scores only the leaves, or returns only its best few labels, give just those, as
+pairs of a name and a score in any order. Choose `:highest` to fill in the rest if they're separate
+confidences, or `:sum` if they're probabilities or votes.
+
+```stet
+import labels/specificity { Category, Tree, calibrate }
+
+fn main() {
+  tree = Tree([
+    Category { name: "animal" },
+    Category { name: "cat", parent: "animal" },
+    Category { name: "dog", parent: "animal" },
+    Category { name: "Norfolk terrier", parent: "dog" },
+    Category { name: "Norwich terrier", parent: "dog" },
+  ])
+
+  pairs: List<(Text, F64)> = [("Norwich terrier", 0.375), ("Norfolk terrier", 0.5)]
+  scores = tree.reconcile_partial(pairs, :sum)
+  Console.print("{scores}")  // [some(0.875), none, some(0.875), some(0.5), some(0.375)]
+
+  report = calibrate([tree.example_partial(pairs, :sum, "Norwich terrier")], :errors(0))
+  answer = tree.answer_partial(pairs, :sum, report.threshold)
+  Console.print("{answer.name}, at {report.threshold}")  // dog, at 0.5
+}
+```
+
+| Call | What it does |
+|-|-|
+| `tree.reconcile_partial(pairs, filling)` | Adjusts the given scores, and fills in the rest. It returns an `F64?` for each category, in the tree's order. |
+| `tree.answer_partial(pairs, filling, threshold)` | Reconciles the pairs, and descends as `answer` does. |
+| `tree.example_partial(pairs, filling, label)` | Makes a labeled example, which can be mixed with any others. |
+
+- **Only your scores are adjusted,** by the smallest squared adjustment that leaves none above that
+  of a given ancestor. Filling in comes afterward, and doesn't change them.
+- **A category with nothing given at or below it** has `none` for its score. It's never an answer
+  and never makes a tie, but it can be a label.
+- **Any other that you left out** gets the highest, or the sum, of the adjusted scores of its
+  nearest given descendants: those with no given category between it and them.
+- **A sum** is exact, and then rounded once, with a tie going to the even float. It's cut down to
+  the adjusted score of the nearest given ancestor, or with no such ancestor, to the largest float.
+- **A refusal** is a `PairError`: `:no_pairs`, or `:unknown_name`, `:given_twice`, `:not_finite` or
+  `:below_zero` with the name. Only `:sum` refuses a score below zero.
+
+The time goes by the size of the tree, however few pairs you give. It's about that of a whole list.
 
 ## What's proved
 These hold for every input, on the floats themselves and with no tolerance.

@@ -1,6 +1,6 @@
 #!/bin/sh
 # Adds the package to a new program, as a user would. They shouldn't be warned of any panic or
-# endless loop, and the README's example should be proved to have none.
+# endless loop, and the README's examples should be proved to have none.
 set -eu
 
 package=$PWD
@@ -13,8 +13,17 @@ cd user
 added=$(stet add "$package" labels/specificity 2>&1) || { echo "$added"; exit 1; }
 if echo "$added" | grep -E 'calls? of `panic`|unproved guard|may not terminate'; then exit 1; fi
 
-printf 'must not panic\nmust terminate\n\n' > src/main.stet
-sed -n '/^```stet/,/^```$/p' "$package/README.md" | grep -v '^```' >> src/main.stet
-stet prove --thorough
-stet run > printed
+# Proves and runs the example under this heading of the README.
+run_example() {
+  printf 'must not panic\nmust terminate\n\n' > src/main.stet
+  sed -n "/^## $1/,/^## /p" "$package/README.md" |
+    sed -n '/^```stet/,/^```$/p' | grep -v '^```' >> src/main.stet
+  stet prove --thorough
+  stet run > printed
+}
+
+run_example 'Using it'
 printf '[1, 0.1, 0.7, 0.7, 0.2]\n0.6, with 0 errors\ndog\n' | diff - printed
+
+run_example 'Scores for only some categories'
+printf '[some(0.875), none, some(0.875), some(0.5), some(0.375)]\ndog, at 0.5\n' | diff - printed
