@@ -36,7 +36,10 @@ pub fn Tree.reconcile(self, scores: [F64]) -> List<F64> fails ScoreError {
     fail :not_finite(@nodes[at].name)
   }
 
-  @adjust(scores.map(score => some(score)))
+  given = scores.map(score => some(score))
+  adjusted = @adjust(given)
+  proof a_whole_list_is_a_special_case(self, scores, given, adjusted)
+  adjusted
 }
 
 // Adjusts the scores that were given. Any other node gets the most that it could score, which is
@@ -46,6 +49,12 @@ fn Tree.adjust(self, scores: [F64?]) -> List<F64> {
 
   claim are_scores(@nodes, result) and is_consistent(@nodes, result)
   claim is_nearest_to_given(@nodes, scores, result)
+  claim every node, entry in scores {
+    match entry {
+      some(score) => if @are_in_agreement(scores) { identical(result[node], score) }
+      none => result[node] == cap_of(@nodes, result, node)
+    }
+  }
 
   // A pool that was taken in by another is left with a level that's at least that one's. So capping
   // each node at its parent's score gives it the level of the pool that it ended up in.
@@ -61,6 +70,16 @@ fn Tree.adjust(self, scores: [F64?]) -> List<F64> {
       }
     }
 
+    invariant if @are_in_agreement(scores) {
+      every i, listed in @top_down {
+        if i < at {
+          adjusted[listed] == @ceiling(scores, listed)
+            and (scores[listed] is none or identical(adjusted[listed], levels[listed]))
+        }
+      }
+    }
+
+    proof ceilings_fall(self, scores, node)
     if @nodes[node].parent is some(parent) and adjusted[node] > adjusted[parent] {
       adjusted[node] = adjusted[parent]
     }
@@ -77,6 +96,10 @@ fn Tree.pool_levels(self, scores: [F64?]) -> List<F64> {
   proved require are_partial_scores(@nodes, scores)
 
   claim are_scores(@nodes, result) and are_best_levels(@nodes, scores, result)
+  claim every node, score in scores {
+    if score is none { result[node] == largest_score }
+  }
+
   claim if @are_in_agreement(scores) { identical(result, unpooled) }
 
   spec was_consistent = @are_in_agreement(scores)
@@ -90,11 +113,16 @@ fn Tree.pool_levels(self, scores: [F64?]) -> List<F64> {
     invariant accounts_for_distance(progress, @nodes, scores, levels, pools_below)
     invariant pools_below.sum(heap => nodes_in(heap)) <= @nodes.size - at
     invariant every heap in pools_below { is_ordered(heap) }
+    invariant every i, score in scores {
+      if score is none { levels[i] == largest_score }
+    }
+
     invariant if was_consistent {
       identical(levels, unpooled)
         and every i, heap in pools_below { none_above(heap, @ceiling(scores, i)) }
     }
 
+    proof ceilings_fall(self, scores, node)
     spec levels_before = levels
     spec before = pools_below
     var below = replace(edit pools_below[node], Heap())
@@ -173,6 +201,8 @@ pub spec fn squared_distance(a: [F64], b: [F64]) -> Int {
 
 // Whether no score is above that of an ancestor, however many nodes lie between them.
 pub spec fn Tree.are_in_agreement(self, scores: [F64?]) -> Bool {
+  opaque
+
   every upper in 0..scores.size {
     every lower in 0..scores.size {
       if @covers(upper, lower) and scores[upper] is some(high) and scores[lower] is some(low) {
