@@ -46,12 +46,32 @@ fn Tree.fill_with_highest(self, given: [F64?], adjusted: [F64]) -> List<F64?> {
 
 // A parent is given its children's exact sums and not their scores, so nothing is rounded twice.
 fn Tree.fill_with_sums(self, given: [F64?], adjusted: [F64]) -> List<F64?> {
+  spec kept = only_given(given, adjusted)
+
   proved require given.size == @nodes.size and are_scores(@nodes, adjusted)
-  proved require every score in adjusted { score >= 0.0 }
+  proved require is_consistent(@nodes, adjusted)
+  proved require every node, score in adjusted { score >= 0.0 and score == @ceiling(kept, node) }
+
+  claim @is_filled_in(kept, :sum, result)
+  claim are_partial_scores(@nodes, result) and parents_score_no_less(@nodes, result)
 
   var filled = List<F64?>.filled(@nodes.size, none)
   var sums = List<Integer?>.filled(@nodes.size, none)
-  for node in reverse @top_down {
+  spec var is_done = given.map(_ => false)
+  proof nothing_has_arrived(self, kept, is_done)
+  for at, node in reverse @top_down {
+    invariant @is_done_from(at, is_done) and are_partial_scores(@nodes, filled)
+    invariant every i, sum in sums {
+      is_done[i] or is_total(sum, kept, @arrivals(kept, is_done, i))
+    }
+
+    invariant every i, entry in filled {
+      if is_done[i] { @is_summed(kept, i, adjusted[i], entry) } else { entry is none }
+    }
+
+    proof sources_move_up(self, kept, is_done, at)
+    proof totals_move_up(self, kept, is_done, at)
+    spec is_done = is_done.with_item_at(node, true)
     if given[node] is not none { sums[node] = floats.to_units(adjusted[node]) }
     sum = sums[node].take() else continue
 
@@ -67,6 +87,7 @@ fn Tree.fill_with_sums(self, given: [F64?], adjusted: [F64]) -> List<F64?> {
     }
   }
 
+  proof sums_are_filled_in(self, kept, adjusted, filled)
   filled
 }
 
@@ -74,6 +95,9 @@ fn Tree.fill_with_sums(self, given: [F64?], adjusted: [F64]) -> List<F64?> {
 fn round_under(cap: Finite, sum: Integer) -> Finite {
   proved require sum.value() >= 0
 
+  claim is_rounded_under(result, cap, sum.value())
+
+  proof floats.value_is_in_range(cap)
   if sum.compare(floats.to_units(cap)) > 0 { cap } else { floats.nearest(sum, 0, 1) }
 }
 

@@ -12,4 +12,4 @@ import ./floats { Finite, exact }
 
 part tree, adjustment, pools, descent, examples, calibration, partial, filling
 part proofs/cycles, proofs/pools, proofs/least_squares, proofs/left_alone
-part proofs/paths, proofs/rates, proofs/partial, proofs/filling
+part proofs/paths, proofs/rates, proofs/partial, proofs/filling, proofs/sums
