@@ -27,12 +27,34 @@ pub PairError is Shown {
 // category with no score at or below it.
 pub fn Tree.reconcile_partial(self, pairs: [(Text, F64)], filling: Filling) -> List<F64?>
     fails PairError {
+  spec named = @named_scores(pairs)
+
+  claim succeeds == @are_pairs(pairs, filling)
+  claim if fails error { @is_fault_of_pairs(error, pairs, filling) }
+  claim if succeeds {
+    are_partial_scores(@nodes, result) and parents_score_no_less(@nodes, result)
+  }
+
+  claim if succeeds { result[@root] is not none }
+  claim if succeeds { @is_smallest_partial_adjustment(named, evidence(result)) }
+  claim if succeeds and @are_in_agreement(named) {
+    identical(only_given(named, evidence(result)), named)
+  }
+
+  claim if succeeds {
+    @is_filled_in(only_given(named, evidence(result)), filling, result)
+  }
+
   given = @given_scores(pairs, filling)
   adjusted = @adjust(given)
-  match filling {
+  proof adjusted_scores_are_ceilings(self, given, adjusted)
+  filled = match filling {
     :highest => @fill_with_highest(given, adjusted)
     :sum => @fill_with_sums(given, adjusted)
   }
+
+  proof filling_keeps_the_adjustment(self, given, adjusted, filled)
+  filled
 }
 
 // Reconciles the pairs, and descends as `answer` does. It never takes a category with no score.
@@ -56,9 +78,29 @@ fn as_evidence(reconciled: [F64?]) -> List<F64> { reconciled.map(score => score 
 
 // Checks the pairs, and puts their scores in the order of `nodes`.
 fn Tree.given_scores(self, pairs: [(Text, F64)], filling: Filling) -> List<F64?> fails PairError {
+  claim succeeds == @are_pairs(pairs, filling)
+  claim if fails error { @is_fault_of_pairs(error, pairs, filling) }
+  claim if succeeds { identical(result, @named_scores(pairs)) }
+  claim if succeeds {
+    are_partial_scores(@nodes, result) and any entry in result { entry is not none }
+  }
+
+  claim if succeeds and filling is :sum { none_below_zero(result) }
+
   if pairs.is_empty() { fail :no_pairs }
   var given = List<F64?>.filled(@nodes.size, none)
-  for (name, score) in pairs {
+  for at, (name, score) in pairs {
+    invariant are_partial_scores(@nodes, given) and (filling is :highest or none_below_zero(given))
+    invariant every i in 0..at {
+      @position(pairs[i].0) is some(place) and identical(given[place], some(pairs[i].1))
+    }
+
+    invariant every place, entry in given {
+      entry is none or any i in 0..at { pairs[i].0 == @nodes[place].name }
+    }
+
+    invariant every i in 0..at { @is_good_pair(pairs, i, filling) }
+
     node = @position(name) else fail :unknown_name(name)
     if given[node] is not none { fail :given_twice(name) }
     if not score.is_finite() { fail :not_finite(name) }
@@ -67,4 +109,64 @@ fn Tree.given_scores(self, pairs: [(Text, F64)], filling: Filling) -> List<F64?>
   }
 
   given
+}
+
+// The score that the pairs give each node, if any.
+pub spec fn Tree.named_scores(self, pairs: [(Text, F64)]) -> [F64?] {
+  @nodes.map(node => score_named(pairs, node.name))
+}
+
+spec fn score_named(pairs: [(Text, F64)], name: Str) -> F64? {
+  pairs[try pairs.find_where(pair => pair.0 == name)].1
+}
+
+// The scores as a descent sees them.
+pub spec fn evidence(scores: [F64?]) -> [F64] { scores.map(score => score else no_evidence) }
+
+// Whether there are pairs, their names are known and differ, and their scores suit the filling.
+pub spec fn Tree.are_pairs(self, pairs: [(Text, F64)], filling: Filling) -> Bool {
+  pairs.size > 0 and every at in 0..pairs.size { @is_good_pair(pairs, at, filling) }
+}
+
+spec fn Tree.is_good_pair(self, pairs: [(Text, F64)], at: Int, filling: Filling) -> Bool {
+  require 0 <= at < pairs.size
+
+  (name, score) = pairs[at]
+  (any node in @nodes { node.name == name })
+    and (every earlier in 0..at { pairs[earlier].0 != name })
+    and -largest_score <= score <= largest_score
+    and (filling is :highest or score >= 0.0)
+}
+
+// Whether what the error says about the pairs is true.
+pub spec fn Tree.is_fault_of_pairs(
+  self,
+  error: PairError,
+  pairs: [(Text, F64)],
+  filling: Filling,
+) -> Bool {
+  match error {
+    :no_pairs => pairs.size == 0
+    :unknown_name(name) => (any pair in pairs { pair.0 == name })
+      and every node in @nodes { node.name != name }
+    :given_twice(name) => any at, pair in pairs {
+      pair.0 == name and any earlier in 0..at { pairs[earlier].0 == name }
+    }
+    :not_finite(name) => any pair in pairs { pair.0 == name and not pair.1.is_finite() }
+    :below_zero(name) => filling is :sum and any pair in pairs { pair.0 == name and pair.1 < 0.0 }
+  }
+}
+
+// Whether the given nodes' values agree, and no other floats that do are nearer to their scores.
+pub spec fn Tree.is_smallest_partial_adjustment(self, given: [F64?], values: [F64]) -> Bool {
+  opaque
+
+  values.size == given.size
+    and are_partial_scores(@nodes, only_given(given, values))
+    and @are_in_agreement(only_given(given, values))
+    and every other: List<F64> {
+      if are_scores(@nodes, other) and @are_in_agreement(only_given(given, other)) {
+        squared_change(given, values) <= squared_change(given, other)
+      }
+    }
 }

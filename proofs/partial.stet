@@ -81,3 +81,149 @@ proof fn ceiling_is_above_descendant(tree: Tree, scores: [F64?], upper: Int, low
     ceiling_is_above_descendant(tree, scores, parent, lower)
   }
 }
+
+// Whether this is what `Tree.adjust` says of its result.
+spec fn Tree.is_adjusted(self, given: [F64?], adjusted: [F64]) -> Bool {
+  are_partial_scores(@nodes, given)
+    and are_scores(@nodes, adjusted)
+    and is_consistent(@nodes, adjusted)
+    and is_nearest_to_given(@nodes, given, adjusted)
+    and every node, entry in given {
+      if entry is none { adjusted[node] == cap_of(@nodes, adjusted, node) }
+    }
+}
+
+proof fn adjusted_scores_are_ceilings(tree: Tree, given: [F64?], adjusted: [F64]) {
+  require tree.is_adjusted(given, adjusted)
+
+  claim every node, score in adjusted {
+    score == tree.ceiling(only_given(given, adjusted), node)
+      and (score >= 0.0 or not none_below_zero(given))
+  } by {
+    adjusted_score_is_its_ceiling(tree, given, adjusted, node)
+  }
+}
+
+proof fn adjusted_score_is_its_ceiling(tree: Tree, given: [F64?], adjusted: [F64], node: Int) {
+  require tree.is_adjusted(given, adjusted), 0 <= node < given.size
+  decreases tree.depth_of(node)
+
+  claim adjusted[node] == tree.ceiling(only_given(given, adjusted), node)
+  claim if none_below_zero(given) { adjusted[node] >= 0.0 }
+
+  if given[node] is not none {
+    if none_below_zero(given) { no_score_is_moved_below_zero(tree, given, adjusted, node) }
+  } else if tree.nodes[node].parent is some(parent) {
+    adjusted_score_is_its_ceiling(tree, given, adjusted, parent)
+  }
+}
+
+// If one were, raising all such scores to zero would make a smaller adjustment.
+proof fn no_score_is_moved_below_zero(tree: Tree, given: [F64?], adjusted: [F64], node: Int) {
+  require tree.is_adjusted(given, adjusted), none_below_zero(given)
+  require 0 <= node < given.size, given[node] is not none
+
+  claim adjusted[node] >= 0.0
+
+  raised = adjusted.map(score => if score < 0.0 { 0.0 } else { score })
+  nothing_consistent_is_nearer(tree, given, adjusted, raised)
+  change_between_is_smaller(given, adjusted, raised, node, given.size)
+}
+
+proof fn nothing_consistent_is_nearer(tree: Tree, given: [F64?], adjusted: [F64], other: [F64]) {
+  require is_nearest_to_given(tree.nodes, given, adjusted)
+  require are_scores(tree.nodes, other), is_consistent(tree.nodes, other)
+
+  claim squared_change(given, adjusted) <= squared_change(given, other)
+}
+
+proof fn change_between_is_smaller(given: [F64?], far: [F64], near: [F64], node: Int, size: Int) {
+  require 0 <= size <= given.size, far.size == given.size, near.size == given.size
+  require every at, entry in given {
+    if entry is some(score) { is_between(near[at], score, far[at]) }
+  }
+
+  decreases size
+
+  spec to_near = range_list(0, size).sum(at => squared_move(given[at], near[at]))
+  spec to_far = range_list(0, size).sum(at => squared_move(given[at], far[at]))
+
+  claim to_near <= to_far
+  claim if 0 <= node < size and given[node] is not none and near[node] != far[node] {
+    to_near < to_far
+  }
+
+  if size > 0 {
+    change_between_is_smaller(given, far, near, node, size - 1)
+    if given[size - 1] is some(score) {
+      score_between_is_nearer(score, far[size - 1], near[size - 1])
+    }
+  }
+}
+
+proof fn filling_keeps_the_adjustment(tree: Tree, given: [F64?], adjusted: [F64], filled: [F64?]) {
+  require tree.is_adjusted(given, adjusted), any entry in given { entry is not none }
+  require parents_score_no_less(tree.nodes, filled)
+  require every at, entry in given {
+    if entry is not none { identical(filled[at], some(adjusted[at])) }
+  }
+
+  claim identical(only_given(given, evidence(filled)), only_given(given, adjusted))
+  claim filled[tree.root] is not none by {
+    if given.find_where(entry => entry is not none) is some(node) {
+      root_has_a_score(tree, filled, node)
+    }
+  }
+
+  claim tree.is_smallest_partial_adjustment(given, evidence(filled)) by {
+    part_of_consistent_scores_agrees(tree, adjusted, only_given(given, evidence(filled)))
+    only_given_values_count(given, adjusted, evidence(filled))
+    prove every other: List<F64> {
+      if are_scores(tree.nodes, other) and tree.are_in_agreement(only_given(given, other)) {
+        squared_change(given, adjusted) <= squared_change(given, other)
+      }
+    } by {
+      nothing_in_agreement_is_nearer(tree, given, adjusted, other)
+    }
+  }
+}
+
+// Scores that agree become a consistent whole list, if each node is given its ceiling.
+proof fn nothing_in_agreement_is_nearer(tree: Tree, given: [F64?], adjusted: [F64], other: [F64]) {
+  require given.size == tree.nodes.size, is_nearest_to_given(tree.nodes, given, adjusted)
+  require are_scores(tree.nodes, other), tree.are_in_agreement(only_given(given, other))
+
+  claim squared_change(given, adjusted) <= squared_change(given, other)
+
+  kept = only_given(given, other)
+  whole = range_list(0, given.size).map(node => tree.ceiling(kept, node))
+  prove every at, node in tree.nodes {
+    -largest_score <= whole[at] <= largest_score
+      and if node.parent is some(parent) { whole[at] <= whole[parent] }
+  } by {
+    ceilings_fall(tree, kept, at)
+  }
+
+  nothing_consistent_is_nearer(tree, given, adjusted, whole)
+  only_given_values_count(given, whole, other)
+}
+
+proof fn only_given_values_count(given: [F64?], a: [F64], b: [F64]) {
+  require a.size == given.size, b.size == given.size
+  require every at, entry in given {
+    if entry is not none { identical(a[at], b[at]) }
+  }
+
+  claim squared_change(given, a) == squared_change(given, b)
+}
+
+proof fn root_has_a_score(tree: Tree, scores: [F64?], node: Int) {
+  require parents_score_no_less(tree.nodes, scores),
+    0 <= node < scores.size,
+    scores[node] is not none
+  decreases tree.depth_of(node)
+
+  claim scores[tree.root] is not none
+
+  if tree.nodes[node].parent is some(parent) { root_has_a_score(tree, scores, parent) }
+}
