@@ -27,14 +27,7 @@ pub fn Tree.example(self, scores: [F64], label: Str) -> Example fails ScoreError
   claim if fails ScoreError(error) { is_fault_of_scores(error, @nodes, scores) }
   claim if fails UnknownLabel(error) { error.label == label and @position(label) is none }
   claim if succeeds and @reconcile(scores) returns adjusted and @position(label) is some(truth) {
-    every threshold: Threshold {
-      every answer in 0..@nodes.size {
-        if @is_answer(adjusted, threshold, answer) {
-          result.is_wrong_at(threshold) == not @covers(answer, truth)
-            and result.depth_at(threshold) == @nodes[answer].depth
-        }
-      }
-    }
+    @is_example_of(result, adjusted, truth)
   }
 
   truth = @position(label) else fail UnknownLabel { label }
@@ -45,14 +38,7 @@ fn Tree.example_from(self, adjusted: [F64], truth: Size) -> Example {
   proved require are_comparable(@nodes, adjusted) and is_consistent(@nodes, adjusted)
   proved require truth < @nodes.size
 
-  claim every threshold: Threshold {
-    every answer in 0..@nodes.size {
-      if @is_answer(adjusted, threshold, answer) {
-        result.is_wrong_at(threshold) == not @covers(answer, truth)
-          and result.depth_at(threshold) == @nodes[answer].depth
-      }
-    }
-  }
+  claim @is_example_of(result, adjusted, truth)
 
   deepest = @descend(adjusted, -F64.infinity())
   wrong_step = @first_step_away(truth, deepest)
@@ -141,6 +127,18 @@ fn Tree.scores_up_from(self, end: Size, scores: [F64]) -> List<F64> {
   }
 
   steps
+}
+
+// Whether what the example says of each threshold is true of the answer for these scores.
+pub spec fn Tree.is_example_of(self, example: Example, scores: [F64], truth: Int) -> Bool {
+  every threshold: Threshold {
+    every answer in 0..@nodes.size {
+      if @is_answer(scores, threshold, answer) {
+        example.is_wrong_at(threshold) == not @covers(answer, truth)
+          and example.depth_at(threshold) == @nodes[answer].depth
+      }
+    }
+  }
 }
 
 spec fn Tree.is_first_step_away(self, step: Size?, label: Int, end: Int) -> Bool {

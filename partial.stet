@@ -45,6 +45,15 @@ pub fn Tree.reconcile_partial(self, pairs: [(Text, F64)], filling: Filling) -> L
     @is_filled_in(only_given(named, evidence(result)), filling, result)
   }
 
+  // Pairs that name every category give just what the whole list does.
+  claim if succeeds {
+    every whole: List<F64> {
+      if identical(named, whole.map(score => some(score))) {
+        identical(result, @reconcile(whole).map(score => some(score)))
+      }
+    }
+  }
+
   given = @given_scores(pairs, filling)
   adjusted = @adjust(given)
   proof adjusted_scores_are_ceilings(self, given, adjusted)
@@ -64,17 +73,40 @@ pub fn Tree.answer_partial(
   filling: Filling,
   threshold: Threshold,
 ) -> Answer fails PairError {
+  claim succeeds == @are_pairs(pairs, filling)
+  claim if fails error { @is_fault_of_pairs(error, pairs, filling) }
+  claim if succeeds and @reconcile_partial(pairs, filling) returns scores {
+    @is_answer(evidence(scores), threshold, result.position)
+      and result.name == @nodes[result.position].name
+      and result.depth == @nodes[result.position].depth
+      and scores[result.position] is some(score)
+      and result.score == score
+  }
+
   @answer_from(as_evidence(@reconcile_partial(pairs, filling)), threshold)
 }
 
 // Makes an example from its pairs and its true category, which needn't have a score.
 pub fn Tree.example_partial(self, pairs: [(Text, F64)], filling: Filling, label: Str) -> Example
     fails PairError | UnknownLabel {
+  claim succeeds == (@are_pairs(pairs, filling) and @position(label) is not none)
+  claim if fails PairError(error) { @is_fault_of_pairs(error, pairs, filling) }
+  claim if fails UnknownLabel(error) { error.label == label and @position(label) is none }
+  claim if succeeds
+      and @reconcile_partial(pairs, filling) returns scores
+      and @position(label) is some(truth) {
+    @is_example_of(result, evidence(scores), truth)
+  }
+
   truth = @position(label) else fail UnknownLabel { label }
   @example_from(as_evidence(@reconcile_partial(pairs, filling)), truth)
 }
 
-fn as_evidence(reconciled: [F64?]) -> List<F64> { reconciled.map(score => score else no_evidence) }
+fn as_evidence(reconciled: [F64?]) -> List<F64> {
+  claim identical(result, evidence(reconciled))
+
+  reconciled.map(score => score else no_evidence)
+}
 
 // Checks the pairs, and puts their scores in the order of `nodes`.
 fn Tree.given_scores(self, pairs: [(Text, F64)], filling: Filling) -> List<F64?> fails PairError {
@@ -169,4 +201,43 @@ pub spec fn Tree.is_smallest_partial_adjustment(self, given: [F64?], values: [F6
         squared_change(given, values) <= squared_change(given, other)
       }
     }
+}
+
+// With pairs too, asking for more evidence gives the same answer or one of its ancestors.
+pub proof fn raising_the_threshold_moves_a_partial_answer_toward_the_root(
+  tree: Tree,
+  pairs: [(Text, F64)],
+  filling: Filling,
+  low: Threshold,
+  high: Threshold,
+) {
+  require low <= high
+
+  claim if tree.answer_partial(pairs, filling, low) returns bold
+      and tree.answer_partial(pairs, filling, high) returns cautious {
+    tree.covers(cautious.position, bold.position)
+  }
+
+  if tree.reconcile_partial(pairs, filling) returns scores
+      and tree.answer_partial(pairs, filling, low) returns bold
+      and tree.answer_partial(pairs, filling, high) returns cautious {
+    support_survives_lowering(tree, evidence(scores), low, high, cautious.position)
+    supported_covers_answer(tree, evidence(scores), low, cautious.position, bold.position)
+  }
+}
+
+// What an example from pairs says of a threshold is true of the answer that they give.
+pub proof fn partial_examples_agree_with_answers(
+  tree: Tree,
+  pairs: [(Text, F64)],
+  filling: Filling,
+  label: Str,
+  threshold: Threshold,
+) {
+  claim if tree.example_partial(pairs, filling, label) returns example
+      and tree.answer_partial(pairs, filling, threshold) returns answer {
+    tree.position(label) is some(truth)
+      and example.is_wrong_at(threshold) == not tree.covers(answer.position, truth)
+      and example.depth_at(threshold) == answer.depth
+  }
 }
