@@ -60,7 +60,6 @@ fn Tree.fill_with_sums(self, given: [F64?], adjusted: [F64]) -> List<F64?> {
   spec var is_done = given.map(_ => false)
   proof nothing_has_arrived(self, kept, is_done)
   for at, node in reverse @top_down {
-    invariant @is_done_from(at, is_done) and are_partial_scores(@nodes, filled)
     invariant every i, sum in sums {
       is_done[i] or is_total(sum, kept, @arrivals(kept, is_done, i))
     }

@@ -122,7 +122,6 @@ fn Tree.given_scores(self, pairs: [(Text, F64)], filling: Filling) -> List<F64?>
   if pairs.is_empty() { fail :no_pairs }
   var given = List<F64?>.filled(@nodes.size, none)
   for at, (name, score) in pairs {
-    invariant are_partial_scores(@nodes, given) and (filling is :highest or none_below_zero(given))
     invariant every i in 0..at {
       @position(pairs[i].0) is some(place) and identical(given[place], some(pairs[i].1))
     }
@@ -130,8 +129,6 @@ fn Tree.given_scores(self, pairs: [(Text, F64)], filling: Filling) -> List<F64?>
     invariant every place, entry in given {
       entry is none or any i in 0..at { pairs[i].0 == @nodes[place].name }
     }
-
-    invariant every i in 0..at { @is_good_pair(pairs, i, filling) }
 
     node = @position(name) else fail :unknown_name(name)
     if given[node] is not none { fail :given_twice(name) }

@@ -74,10 +74,6 @@ proof fn sources_move_up(tree: Tree, scores: [F64?], is_done: [Bool], at: Int) {
   } else {
     every other in 0..scores.size { sources[other] == (other == node) }
   } by {
-    prove every child in 0..scores.size {
-      if tree.is_child(child, node) { is_done[child] }
-    }
-
     prove every lower in 0..scores.size {
       tree.reaches(scores, lower, node)
           == (lower == node or tree.has_arrived(scores, is_done, lower, node))
@@ -241,8 +237,6 @@ proof fn highest_rises_toward_the_root(
     }
   } by {
     parent_has_the_same_sources(tree, scores, at, parent)
-    unfold is_highest(filled[at], scores, tree.sources(scores, at))
-    unfold is_highest(filled[parent], scores, tree.sources(scores, parent))
     prove every lower in 0..scores.size {
       if tree.covers(parent, lower) { adjusted[lower] <= adjusted[parent] }
     } by {

@@ -196,6 +196,7 @@ proof fn accounting_goes_on(
         prove next_costs == costs.with_item_at(node, 0)
       }
 
+      // The node's own cost has been replaced by that of the pools that it passes up.
       prove next.constant + next_costs.sum()
         == progress.constant + costs.sum() - costs[node] + passed_up
       pools_stand_for_node(scores[node], before[node].items(), level, pools, values[node], cap)
@@ -265,6 +266,7 @@ proof fn accounting_ends(
 
   claim are_best_levels(nodes, scores, levels)
 
+  // Only the constant is left, and the capped levels are just that near.
   prove every values: List<F64> {
     if are_scores(nodes, values) and is_consistent(nodes, values) {
       progress.constant <= squared_change(scores, values)

@@ -9,7 +9,6 @@ proof fn a_whole_list_is_a_special_case(tree: Tree, scores: [F64], given: [F64?]
   require is_nearest_to_given(tree.nodes, given, adjusted)
 
   claim is_smallest_adjustment(tree.nodes, scores, adjusted) by {
-    prove squared_distance(scores, adjusted) == squared_change(given, adjusted)
     prove every other: List<F64> {
       squared_distance(scores, other) == squared_change(given, other)
     }
@@ -59,7 +58,6 @@ proof fn ceilings_fall(tree: Tree, scores: [F64?], node: Int) {
     tree.ceiling(scores, node) <= tree.ceiling(scores, parent)
   }
 
-  ceiling_is_above_descendant(tree, scores, node, node)
   if tree.nodes[node].parent is some(parent) {
     ceiling_is_above_descendant(tree, scores, parent, node)
   }
@@ -204,7 +202,6 @@ proof fn nothing_in_agreement_is_nearer(tree: Tree, given: [F64?], adjusted: [F6
     ceilings_fall(tree, kept, at)
   }
 
-  nothing_consistent_is_nearer(tree, given, adjusted, whole)
   only_given_values_count(given, whole, other)
 }
 

@@ -59,7 +59,6 @@ proof fn totals_move_up(tree: Tree, scores: [F64?], is_done: [Bool], at: Int) {
 
   sources_move_up(tree, scores, is_done, at)
   more_scores_total_more(scores, sources, sources)
-  a_score_is_its_own_total(tree, scores, node)
   if tree.nodes[node].parent is some(parent) and scores[parent] is none {
     totals_add(
       scores,
@@ -92,8 +91,6 @@ proof fn more_scores_total_more(scores: [F64?], few: [Bool], more: [Bool]) {
 
   prove every entry in scores {
     if entry is some(score) { exact(score) >= 0 }
-  } by {
-    if entry is some(score) { floats.values_are_in_order(0.0, score) }
   }
 }
 
@@ -137,18 +134,6 @@ proof fn sums_are_filled_in(tree: Tree, scores: [F64?], caps: [F64], filled: [F6
   claim parents_score_no_less(tree.nodes, filled)
 
   prove every at in 0..scores.size {
-    if scores[at] is none {
-      is_sum(filled[at], scores, tree.sources(scores, at), tree.ceiling(scores, at))
-    }
-  } by {
-    if filled[at] is some(score) {
-      floats.values_are_in_order(caps[at], tree.ceiling(scores, at))
-      floats.values_are_in_order(tree.ceiling(scores, at), caps[at])
-      rounded_is_nearest(score, caps[at], total_of(scores, tree.sources(scores, at)))
-    }
-  }
-
-  prove every at in 0..scores.size {
     every parent in 0..scores.size {
       if tree.is_child(at, parent) { is_at_most(filled[at], filled[parent]) }
     }
@@ -184,7 +169,6 @@ proof fn sum_is_at_most_its_parents(
   if scores[parent] is none {
     parent_has_the_same_sources(tree, scores, child, parent)
     more_scores_total_more(scores, tree.sources(scores, child), tree.sources(scores, parent))
-    prove above is not none
     if above is some(high) {
       if scores[child] is none {
         rounding_keeps_order(low, caps[child], part, high, caps[parent], whole)
@@ -200,8 +184,6 @@ proof fn rounded_is_nearest(score: Finite, cap: Finite, total: Int) {
 
   claim floats.is_nearest(score, min(total, exact(cap)), 1) and score <= cap
 
-  unfold is_rounded_under(score, cap, total)
-  no_float_is_nearer(score, min(total, exact(cap)), cap)
   floats.values_are_in_order(score, cap)
 }
 
@@ -210,10 +192,7 @@ proof fn rounding_passes_no_float(low: Finite, score: Finite, cap: Finite, total
 
   claim low <= score
 
-  rounded_is_nearest(score, cap, total)
-  no_float_is_nearer(score, min(total, exact(cap)), low)
   floats.values_are_in_order(low, cap)
-  floats.values_are_in_order(low, score)
 }
 
 proof fn rounding_keeps_order(
@@ -230,14 +209,11 @@ proof fn rounding_keeps_order(
   claim low <= high
 
   rounded_is_nearest(low, low_cap, less)
-  rounded_is_nearest(high, high_cap, more)
   floats.values_are_in_order(low, high)
-  unfold is_rounded_under(low, low_cap, less)
-  unfold is_rounded_under(high, high_cap, more)
   if less > exact(low_cap) {
+    // The lower sum was cut down to a float, which the higher one can't round past.
     rounding_passes_no_float(low_cap, high, high_cap, more)
   } else if more <= exact(high_cap) {
-    no_float_is_nearer(low, less, high)
     no_float_is_nearer(high, more, low)
     prove every a: Integer {
       every b: Integer {
@@ -253,6 +229,4 @@ proof fn no_float_is_nearer(score: F64, total: Int, other: Finite) {
   require floats.is_nearest(score, total, 1)
 
   claim (exact(score) - total).abs() <= (exact(other) - total).abs()
-
-  unfold floats.is_nearest(score, total, 1)
 }
