@@ -1,9 +1,9 @@
 # How Specific an Answer
 
 A classifier may be torn between two kinds of terrier, and still be sure that it sees a dog. This
-Stet package takes a category tree and a score for each category, makes the scores agree across
-levels, and answers with the most specific label that they support. Given labeled examples, it also
-chooses how much evidence to ask for.
+Stet package takes a category tree and scores for all or some of its categories, makes the scores
+agree across levels, and answers with the most specific label that they support. Given labeled
+examples, it also chooses how much evidence to ask for.
 
 ## Using it
 Add it to your project with `stet add PATH_TO_THIS_FOLDER labels/specificity`.
@@ -138,6 +138,21 @@ These hold for every input, on the floats themselves and with no tolerance.
   share of errors, and allows any count that's under it. For any rate, the share that's allowed is
   within it once it's rounded to a float, and one more error wouldn't be.
 
+With scores for only some categories, these hold for either filling.
+- Pairs are accepted just if there are some, their names are known and differ, and their scores are
+  finite and, for a sum, not below zero. A refusal's reason is true of the name that it gives.
+- Your scores end up with none above a given ancestor's, and no other such floats are nearer to
+  them. The categories that you left out don't count toward that distance. If your scores already
+  agreed, they come back bit for bit.
+- Accepted pairs that name every category reconcile to what the whole list does, bit for bit.
+- A category that you left out has no score just if it has no given descendant. Otherwise it has the
+  highest of the nearest ones' adjusted scores, or a float that's nearest to their exact sum, cut
+  down as described above.
+- Every category with a score is the root, or has a parent that scores at least as much.
+- An answer always has a score.
+- The rules above on each step to an answer, raising the threshold, a report and the chosen
+  threshold all hold, however the examples are mixed.
+
 The proofs stop at these points.
 - They assume the claims of Stet's standard library and of its big integers, and that some unproved
   library code works as its authors say.
@@ -152,10 +167,14 @@ The proofs stop at these points.
   the even float. It's compared, with no tolerance, with an exhaustive search on trees of up to 7
   nodes, and with another exact method on trees of up to 200. Where several lists of floats are
   equally near, the proof doesn't say which is returned.
+- That the scores in pairs are rounded as a whole list's are, that a sum halfway between two floats
+  goes to the even one, and that the order of accepted pairs makes no difference. They're compared,
+  with no tolerance, with a slow model on trees of up to 40 nodes.
 - That a rate allows a share that's exactly equal to it, as 0.29 does 29 errors in 100, in spite of
   rounding.
 - That `max_errors` is quick, however many examples there are.
 - That the order of the categories doesn't change an answer.
 
 test/large.stet also checks, with no tolerance, that the built code's adjustment is the smallest on
-trees of 200,000 nodes. The times above are measured there, and aren't proved.
+trees of 200,000 nodes. It gives those trees pairs too, for all their leaves and for every second
+category. The times above are measured there, and aren't proved.
