@@ -8,7 +8,7 @@ There are none. The owner's answers to the earlier ones are under Decisions.
 2. Scores that were already consistent stay unchanged.
 3. No smaller squared adjustment would have made the scores consistent.
 4. Raising the threshold only ever moves an answer toward the root.
-5. An answer goes as deep as the evidence supports, and no deeper.
+5. An answer is the deepest visible category that the evidence supports.
 6. The error count for my examples is exact, with an ancestor counted as correct.
 7. The chosen threshold stays within my allowance, and no threshold within it is more specific.
 
@@ -20,6 +20,12 @@ When I give scores for only some of the categories, rules 4 to 7 hold too, and s
 10. With either filling, every category that has a score has a parent that scores at least as much,
     unless it's the root.
 11. No category without a score is ever my answer.
+
+When I hide categories, all of those rules hold too, and so do these.
+
+12. A hidden category is never my answer.
+13. Hiding categories changes no reconciled score. At the same threshold, it changes an answer only
+    if that answer is now hidden, and then to its nearest visible ancestor.
 
 ## Decisions
 The owner has settled these.
@@ -34,3 +40,4 @@ The owner has settled these.
   name, a repeated name, a score that isn't finite and a score below zero, in that order.
 - An example's label is checked before its scores.
 - A sum of zeros is positive zero, even if they were all negative zero.
+- A hidden root is the reason for a refusal only if the categories otherwise form a tree.
