@@ -2,8 +2,9 @@
 
 part of specificity
 
-// A category as the caller describes it. Only the root has no parent.
-pub data Category { name: Text, parent: Text? = none }
+// A category as the caller describes it. Only the root has no parent. A hidden category is scored
+// like any other, but is never an answer.
+pub data Category { name: Text, parent: Text? = none, hidden: Bool = false }
 
 // A category in a tree. Its parent is a position in `Tree.nodes`, and the root's depth is 0.
 pub data Node { name: Text, parent: Size?, depth: Size }
@@ -12,11 +13,14 @@ pub data Node { name: Text, parent: Size?, depth: Size }
 pub type Tree {
   pub readonly nodes: List<Node>,
   pub readonly root: Size,
+  // Whether each node is hidden. It's kept apart from `nodes`, so that reconciling never reads it.
+  pub readonly hidden: List<Bool>,
   positions: Map<Text, Size>,
   top_down: List<Size>,
 }
   // There's one root, and every other node is one level below its parent, so there are no cycles.
   claim is_tree(@nodes, @root)
+  claim @hidden.size == @nodes.size and not @hidden[@root]
   claim is_top_down(@top_down, @nodes)
   claim every name, position in @positions {
     position < @nodes.size and @nodes[position].name == name
@@ -30,6 +34,7 @@ pub type TreeError =
   | duplicate(Text)
   | unknown_parent(Text)
   | cycle(Text)
+  | hidden_root(Text)
 
 pub TreeError is Shown {
   fn text(self) -> Text {
@@ -39,13 +44,14 @@ pub TreeError is Shown {
       :duplicate(name) => "two categories are named \"{name}\""
       :unknown_parent(name) => "the parent of \"{name}\" isn't in the tree"
       :cycle(name) => "\"{name}\" is its own ancestor"
+      :hidden_root(name) => "\"{name}\" is the root, so it can't be hidden"
     }
   }
 }
 
 // Builds a tree from its categories, which may come in any order.
 pub fn Tree.new(categories: [Category]) -> Tree fails TreeError {
-  claim succeeds == forms_tree(categories)
+  claim succeeds == (forms_tree(categories) and not hides_root(categories))
   claim if fails error { is_fault_of(error, categories) }
   claim if succeeds {
     result.nodes.size == categories.size and every at, node in result.nodes {
@@ -56,6 +62,8 @@ pub fn Tree.new(categories: [Category]) -> Tree fails TreeError {
     }
   }
 
+  claim if succeeds { result.hidden == categories.map(category => category.hidden) }
+
   positions = positions_by_name(categories)
   root = only_root(categories)
   parents = parent_positions(categories, positions)
@@ -65,11 +73,13 @@ pub fn Tree.new(categories: [Category]) -> Tree fails TreeError {
   }
 
   proof depths_rule_out_cycles(parents, depths)
+  if categories[root].hidden { fail :hidden_root(categories[root].name) }
   nodes = List.filled_by(categories.size, at => {
     Node { name: categories[at].name, parent: parents[at], depth: depths[at] }
   })
 
-  Tree { top_down: by_depth(nodes), nodes, root, positions }
+  hidden = categories.map(category => category.hidden)
+  Tree { top_down: by_depth(nodes), nodes, root, hidden, positions }
 }
 
 // Returns a category's position in `nodes`, and so in a list of scores.
@@ -219,6 +229,10 @@ pub spec fn forms_tree(categories: [Category]) -> Bool {
     and every at in 0..categories.size { not is_own_ancestor(parents_of(categories), at) }
 }
 
+pub spec fn hides_root(categories: [Category]) -> Bool {
+  any category in categories { category.parent is none and category.hidden }
+}
+
 // Whether what the error says about the categories is true.
 pub spec fn is_fault_of(error: TreeError, categories: [Category]) -> Bool {
   match error {
@@ -236,6 +250,9 @@ pub spec fn is_fault_of(error: TreeError, categories: [Category]) -> Bool {
     }
     :cycle(name) => any at, category in categories {
       category.name == name and is_own_ancestor(parents_of(categories), at)
+    }
+    :hidden_root(name) => any category in categories {
+      category.name == name and category.parent is none and category.hidden
     }
   }
 }

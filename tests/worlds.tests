@@ -36,6 +36,15 @@ pub fn random_tree(edit rng: random.Rng, max_size: Int) -> Tree {
   tree_of(parents)
 }
 
+// The same tree, with just these categories hidden.
+pub fn hiding(tree: Tree, names: [Text]) -> Tree {
+  Tree(tree.nodes.map(node => Category {
+    name: node.name,
+    parent: node.parent.map(parent => tree.nodes[parent].name),
+    hidden: names.has(node.name),
+  }))
+}
+
 // Scores in tenths, which often tie or miss a tie only by rounding.
 pub fn random_tenths(edit rng: random.Rng, tree: Tree) -> List<F64> {
   tree.nodes.map(_ => F64(rng.below(11)) / 10.0)
