@@ -12,10 +12,12 @@ const no_evidence = -F64.infinity()
 pub data Answer { name: Text, position: Size, depth: Size, score: F64 }
 
 // Reconciles the scores, and then moves from the root to its best child, and so on, for as long as
-// that child clears the threshold and doesn't tie with a sibling. The root needs no evidence.
+// that child clears the threshold and doesn't tie with a sibling. The root needs no evidence. The
+// answer is the last visible category on the way.
 pub fn Tree.answer(self, scores: [F64], threshold: Threshold) -> Answer fails ScoreError {
   claim succeeds == are_scores(@nodes, scores)
   claim if fails error { is_fault_of_scores(error, @nodes, scores) }
+  claim if succeeds { not @hidden[result.position] }
   claim if succeeds and @reconcile(scores) returns adjusted {
     @is_answer(adjusted, threshold, result.position)
       and result.name == @nodes[result.position].name
@@ -41,7 +43,7 @@ fn Tree.descend(self, scores: [F64], threshold: Threshold) -> Size {
   claim terminates
 
   leaders = @leading_children(scores)
-  var node = @root
+  var node = @root, last_visible = @root
   while leaders[node] is some(child) and scores[child] > threshold {
     decreases @height() - @depth_of(node)
 
@@ -49,9 +51,10 @@ fn Tree.descend(self, scores: [F64], threshold: Threshold) -> Size {
     invariant @is_supported(scores, threshold, node)
 
     node = child
+    if not @hidden[node] { last_visible = node }
   }
 
-  node
+  last_visible
 }
 
 // Returns, for each node, the child that outscores all of its other children, if there is one.
@@ -116,10 +119,10 @@ spec fn are_comparable(nodes: [Node], scores: [F64]) -> Bool {
   scores.size == nodes.size and every score in scores { score >= no_evidence }
 }
 
-// Whether the evidence supports this node, and none of its children.
+// Whether this is the deepest of the visible nodes that the evidence supports.
 pub spec fn Tree.is_answer(self, scores: [F64], threshold: F64, node: Int) -> Bool {
-  @is_supported(scores, threshold, node) and every child in 0..@nodes.size {
-    if @is_child(child, node) { not @is_supported(scores, threshold, child) }
+  @is_visible(node) and @is_supported(scores, threshold, node) and every other in 0..@nodes.size {
+    if @is_visible(other) and @is_supported(scores, threshold, other) { @covers(other, node) }
   }
 }
 

@@ -75,6 +75,7 @@ pub fn Tree.answer_partial(
 ) -> Answer fails PairError {
   claim succeeds == @are_pairs(pairs, filling)
   claim if fails error { @is_fault_of_pairs(error, pairs, filling) }
+  claim if succeeds { not @hidden[result.position] }
   claim if succeeds and @reconcile_partial(pairs, filling) returns scores {
     @is_answer(evidence(scores), threshold, result.position)
       and result.name == @nodes[result.position].name

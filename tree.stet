@@ -340,6 +340,10 @@ pub spec fn Tree.is_child(self, child: Int, parent: Int) -> Bool {
   0 <= child < @nodes.size and @nodes[child].parent is some(above) and above == parent
 }
 
+pub spec fn Tree.is_visible(self, node: Int) -> Bool {
+  0 <= node < @nodes.size and not @hidden[node]
+}
+
 spec fn Tree.depth_of(self, node: Int) -> Int {
   if 0 <= node < @nodes.size { @nodes[node].depth } else { 0 }
 }

@@ -1,6 +1,12 @@
-import specificity { Category, Tree, TreeError }
-import ./partial_model { pets }
-import ./worlds { hiding, tree_of }
+import random
+import specificity { Answer, Category, Filling, Tree, TreeError }
+import ./partial_model { Pairs, pets, random_pairs }
+import ./worlds { hiding, hiding_at_random, random_tenths, random_tree, tree_of }
+
+const lowest = -F64.infinity()
+
+// With nothing hidden, the answer is Norfolk under 0.375, terrier under 0.625 and dog under 0.75.
+const likely_norfolk: List<F64> = [1.0, 0.25, 0.75, 0.25, 0.625, 0.125, 0.375, 0.25]
 
 test "the tree says which categories are hidden, and their descendants aren't" {
   expect hiding(pets(), ["terrier"]).hidden
@@ -18,4 +24,90 @@ test "any other fault is reported before a hidden root" {
   root = Category { name: "a", hidden: true }
   expect Tree([root, Category { name: "b" }]) fails :second_root("b")
   expect Tree([root, Category { name: "b", parent: "b" }]) fails :cycle("b")
+}
+
+test "a hidden answer gives way to its nearest visible ancestor" {
+  expect hiding(pets(), ["terrier"]).answer(likely_norfolk, 0.5)
+    == Answer { name: "dog", position: 2, depth: 1, score: 0.75 }
+  expect hiding(pets(), ["dog", "terrier"]).answer(likely_norfolk, 0.5)
+    == Answer { name: "animal", position: 0, depth: 0, score: 1.0 }
+}
+
+test "the descent passes through hidden categories, and depth counts them" {
+  norfolk = Answer { name: "Norfolk", position: 6, depth: 3, score: 0.375 }
+  expect hiding(pets(), ["terrier"]).answer(likely_norfolk, 0.25) == norfolk
+  expect hiding(pets(), ["dog", "terrier"]).answer(likely_norfolk, 0.25) == norfolk
+}
+
+test "a hidden category still beats or ties with its siblings" {
+  tree = hiding(pets(), ["terrier"])
+  dog = Answer { name: "dog", position: 2, depth: 1, score: 0.875 }
+  expect tree.answer([1.0, 0.0, 0.875, 0.0, 0.75, 0.625, 0.5, 0.5], 0.25) == dog
+  expect tree.answer([1.0, 0.0, 0.875, 0.0, 0.625, 0.625, 0.5, 0.0], 0.25) == dog
+}
+
+test "a hidden category still takes part in the adjustment" {
+  tree = hiding(pets(), ["terrier"])
+  scores = [1.0, 0.125, 0.25, 0.0, 0.75, 0.0, 0.0, 0.0]
+  expect tree.reconcile(scores) == [1.0, 0.125, 0.5, 0.0, 0.5, 0.0, 0.0, 0.0]
+  expect tree.reconcile(scores) == pets().reconcile(scores)
+  expect tree.answer(scores, 0.375) == Answer { name: "dog", position: 2, depth: 1, score: 0.5 }
+}
+
+test "a hidden leaf still fills in its ancestors" {
+  tree = hiding(pets(), ["Norfolk"])
+  pairs: Pairs = [("Norfolk", 0.5), ("Norwich", 0.25)]
+  expect tree.answer_partial(pairs, :sum, lowest)
+    == Answer { name: "terrier", position: 4, depth: 2, score: 0.75 }
+  expect tree.answer_partial(pairs, :highest, lowest)
+    == Answer { name: "terrier", position: 4, depth: 2, score: 0.5 }
+}
+
+test "everything but the root can be hidden" {
+  tree = hiding(pets(), ["cat", "dog", "tabby", "terrier", "poodle", "Norfolk", "Norwich"])
+  expect tree.answer(likely_norfolk, lowest).name == "animal"
+}
+
+// The answer for this node, or for its nearest visible ancestor if it's hidden.
+fn fall_back(tree: Tree, scores: [F64?], position: Size) -> Answer {
+  node = tree.nodes[position]
+  if tree.hidden[position] {
+    return fall_back(tree, scores, node.parent else panic("not the root"))
+  }
+
+  Answer {
+    name: node.name,
+    position,
+    depth: node.depth,
+    score: scores[position] else panic("scored"),
+  }
+}
+
+test "hiding changes no score, and moves only hidden answers" (seed: u64) {
+  var rng = random.new(seed)
+  plain = random_tree(edit rng, 20)
+  tree = hiding_at_random(edit rng, plain)
+  scores = random_tenths(edit rng, tree)
+  adjusted = plain.reconcile(scores)
+  expect tree.reconcile(scores) == adjusted
+  for threshold in [lowest] + adjusted {
+    expect tree.answer(scores, threshold) == fall_back(
+      tree,
+      adjusted.map(score => some(score)),
+      plain.answer(scores, threshold).position,
+    )
+  }
+}
+
+test "with pairs too, hiding moves only hidden answers" (seed: u64, filling: Filling) {
+  var rng = random.new(seed)
+  plain = random_tree(edit rng, 20)
+  tree = hiding_at_random(edit rng, plain)
+  pairs = random_pairs(edit rng, tree, random_tenths(edit rng, tree))
+  filled = plain.reconcile_partial(pairs, filling)
+  expect tree.reconcile_partial(pairs, filling) == filled
+  for threshold in [lowest] + filled.filter_map(score => score) {
+    expect tree.answer_partial(pairs, filling, threshold)
+      == fall_back(tree, filled, plain.answer_partial(pairs, filling, threshold).position)
+  }
 }

@@ -45,6 +45,13 @@ pub fn hiding(tree: Tree, names: [Text]) -> Tree {
   }))
 }
 
+// The same tree, with anything from none to all of the categories below its root hidden.
+pub fn hiding_at_random(edit rng: random.Rng, tree: Tree) -> Tree {
+  var names = tree.nodes.filter(node => node.parent is not none).map(node => node.name)
+  rng.shuffle(edit names)
+  hiding(tree, names.first_items(rng.below(names.size + 1)))
+}
+
 // Scores in tenths, which often tie or miss a tie only by rounding.
 pub fn random_tenths(edit rng: random.Rng, tree: Tree) -> List<F64> {
   tree.nodes.map(_ => F64(rng.below(11)) / 10.0)
