@@ -5,9 +5,10 @@ part of specificity
 // What a labeled example comes to at every threshold. It keeps only one path of the tree, so a
 // large set of examples fits in memory even when their scores wouldn't.
 pub type Example {
-  // The adjusted scores from the deepest answer up to the root, leaving out the root's.
+  // A score for each level from the deepest answer up to the root, leaving out the root's. An
+  // answer is at least that deep just if the score clears the threshold.
   steps: List<F64>,
-  // The score of the first step away from the label, or negative infinity if there's none.
+  // The score of the first visible step away from the label, or negative infinity if there's none.
   first_mistake: Threshold,
 }
 
@@ -73,8 +74,8 @@ pub fn evaluate(examples: [Example], threshold: Threshold) -> Report {
   }
 }
 
-// Returns the first node on the way from the root to `end` that doesn't lead to `label`. It climbs
-// from both until they meet.
+// Returns the first visible node on the way from the root to `end` that doesn't lead to `label`. It
+// climbs from both until they meet.
 fn Tree.first_step_away(self, label: Size, end: Size) -> Size? {
   proved require label < @nodes.size and end < @nodes.size
 
@@ -94,7 +95,7 @@ fn Tree.first_step_away(self, label: Size, end: Size) -> Size? {
     proof ancestors_are_in_line(self, from_end, from_label, label)
     proof ancestor_is_no_deeper(self, from_end, label)
     if @nodes[from_end].depth >= @nodes[from_label].depth {
-      step = from_end
+      if not @hidden[from_end] { step = from_end }
       proof parent_covers_too(self, from_end, end)
       from_end = @parent(from_end)
     } else {
@@ -111,18 +112,20 @@ fn Tree.parent(self, node: Size) -> Size {
   @nodes[node].parent else never
 }
 
-// Returns the scores of `end` and its ancestors, leaving out the root's.
+// Returns the scores of `end` and its ancestors, leaving out the root's. An answer only gets past a
+// hidden node by reaching the next visible one, so a hidden node is given that one's score.
 fn Tree.scores_up_from(self, end: Size, scores: [F64]) -> List<F64> {
   proved require end < @nodes.size and scores.size == @nodes.size
 
   claim identical(result, @path_scores(scores, end))
   claim terminates
 
-  var steps = List<F64>(), node = end
+  var steps = List<F64>(), node = end, score = scores[end]
   while @nodes[node].parent is some(parent) {
     decreases @depth_of(node)
 
-    steps.push(scores[node])
+    if not @hidden[node] { score = scores[node] }
+    steps.push(score)
     node = parent
   }
 

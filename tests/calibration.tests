@@ -1,7 +1,8 @@
 import random
 import specificity { Allowance, Example, NoExamples, Rate, Report, calibrate }
 import ./worlds {
-  examples_of, random_labeled, random_tree, report_by_answering, telling_thresholds, tree_of,
+  examples_of, hiding_at_random, random_labeled, random_tree, report_by_answering,
+  telling_thresholds, tree_of,
 }
 
 // Examples in which the classifier picks "1" with these scores, and is wrong or right.
@@ -69,7 +70,8 @@ test "no examples, or a rate that isn't a share, is refused" {
 
 test "of all thresholds, none that's within the allowance is more specific" (seed: u64) {
   var rng = random.new(seed)
-  tree = random_tree(edit rng, 10)
+  var tree = random_tree(edit rng, 10)
+  if each(false, true) { tree = hiding_at_random(edit rng, tree) }
   labeled = random_labeled(edit rng, tree)
   examples = examples_of(tree, labeled)
   reports = telling_thresholds(tree, labeled)

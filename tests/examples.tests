@@ -1,7 +1,8 @@
 import random
 import specificity { Report, Threshold, UnknownLabel, evaluate }
 import ./worlds {
-  animals, examples_of, random_labeled, random_tree, report_by_answering, telling_thresholds,
+  animals, examples_of, hiding_at_random, random_labeled, random_tree, report_by_answering,
+  telling_thresholds,
 }
 
 // The answer is norfolk under 0.42, terrier under 0.8, dog under 0.95, and animal from there up.
@@ -40,7 +41,8 @@ test "an example needs a known label and good scores" {
 
 test "a report agrees with the answers at every threshold" (seed: u64) {
   var rng = random.new(seed)
-  tree = random_tree(edit rng, 10)
+  var tree = random_tree(edit rng, 10)
+  if each(false, true) { tree = hiding_at_random(edit rng, tree) }
   labeled = random_labeled(edit rng, tree)
   examples = examples_of(tree, labeled)
   for threshold in telling_thresholds(tree, labeled) {

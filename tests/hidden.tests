@@ -1,5 +1,5 @@
 import random
-import specificity { Answer, Category, Filling, Tree, TreeError }
+import specificity { Answer, Category, Filling, Report, Tree, TreeError, calibrate }
 import ./partial_model { Pairs, pets, random_pairs }
 import ./worlds { hiding, hiding_at_random, random_tenths, random_tree, tree_of }
 
@@ -110,4 +110,28 @@ test "with pairs too, hiding moves only hidden answers" (seed: u64, filling: Fil
     expect tree.answer_partial(pairs, filling, threshold)
       == fall_back(tree, filled, plain.answer_partial(pairs, filling, threshold).position)
   }
+}
+
+test "a hidden category can be a label" {
+  tree = hiding(pets(), ["terrier"])
+  tabby = tree.example_partial([("tabby", 0.5)], each(Filling.all), "terrier")
+  expect tabby.is_wrong_at(0.25) and not tabby.is_wrong_at(0.5)
+
+  // An answer below the label is still an error.
+  norfolk = tree.example(likely_norfolk, "terrier")
+  expect norfolk.is_wrong_at(0.25) and not norfolk.is_wrong_at(0.375)
+}
+
+test "an example's depth is that of the visible answer" {
+  example = hiding(pets(), ["terrier"]).example(likely_norfolk, "Norfolk")
+  expect [0.25, 0.375, 0.625, 0.75].map(threshold => example.depth_at(threshold)) == [3, 1, 1, 0]
+}
+
+test "a wrong turn into a hidden category is no error until it reaches a visible one" {
+  example = hiding(pets(), ["terrier"]).example(likely_norfolk, "poodle")
+  expect calibrate([example], :errors(0))
+    == Report { threshold: 0.375, examples: 1, errors: 0, total_depth: 1 }
+  never_wrong = hiding(pets(), ["terrier", "Norfolk"]).example(likely_norfolk, "poodle")
+  expect calibrate([never_wrong], :errors(0))
+    == Report { threshold: lowest, examples: 1, errors: 0, total_depth: 1 }
 }

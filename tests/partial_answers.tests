@@ -1,7 +1,7 @@
 import random
 import specificity { Answer, Filling, PairError, Report, Tree, UnknownLabel, calibrate }
 import ./partial_model { Pairs, leaves, pets, random_pairs, reconcile_slowly }
-import ./worlds { is_at_or_above, random_tenths, random_tree }
+import ./worlds { hiding_at_random, is_at_or_above, random_tenths, random_tree }
 
 const lowest = -F64.infinity()
 
@@ -71,12 +71,14 @@ fn descend_slowly(tree: Tree, scores: [F64?], threshold: F64, from: Int) -> Int 
 
   (best, child) = children.max_by(entry => entry.0) else return from
   if best <= threshold or children.count(entry => entry.0 == best) > 1 { return from }
-  descend_slowly(tree, scores, threshold, child)
+  below = descend_slowly(tree, scores, threshold, child)
+  if tree.hidden[below] { from } else { below }
 }
 
 test "answers and examples follow the model toward the root" (seed: u64, filling: Filling) {
   var rng = random.new(seed)
-  tree = random_tree(edit rng, 20)
+  var tree = random_tree(edit rng, 20)
+  if each(false, true) { tree = hiding_at_random(edit rng, tree) }
   pairs = random_pairs(edit rng, tree, random_tenths(edit rng, tree))
   label = rng.below(tree.nodes.size)
   example = tree.example_partial(pairs, filling, tree.nodes[label].name)
