@@ -59,6 +59,31 @@ fn reconcile_shape(shape: Str, edit rng: random.Rng, parent_of: fn(Int) -> Int) 
       reconcile_some("{shape}, {kind} scores for {which}", tree, given, scores)
     }
   }
+
+  for spacing in [2, 1000, large_tree] { hide_levels(shape, tree, spacing) }
+}
+
+// Leaves visible just the levels whose depth is a multiple of `spacing`.
+fn hide_levels(shape: Str, plain: Tree, spacing: Int) {
+  tree = Tree(plain.nodes.map(node => Category {
+    name: node.name,
+    parent: node.parent.map(parent => "{parent}"),
+    hidden: node.depth % spacing != 0,
+  }))
+
+  // Later siblings score higher, which takes the descent to the bottom of a comb too.
+  scores = List.filled_by(large_tree, at => F64(at) / F64(large_tree) - F64(tree.nodes[at].depth))
+  pairs: List<(Text, F64)> = List.filled_by(large_tree, at => ("{at}", scores[at]))
+  start = Clock.monotonic()
+  example = tree.example(scores, "0")
+  Console.print("{shape}, 1 level in {spacing} visible: {(Clock.monotonic() - start).ms()} ms")
+  for threshold in [-F64.infinity(), -1501.0, -1.5] {
+    answer = tree.answer(scores, threshold)
+    verify(answer.depth == plain.answer(scores, threshold).depth / spacing * spacing, "the depth")
+    verify(tree.answer_partial(pairs, :highest, threshold) == answer, "the answer for pairs")
+    verify(example.depth_at(threshold) == answer.depth, "the example's depth")
+    verify(example.is_wrong_at(threshold) == (answer.depth > 0), "the example's error")
+  }
 }
 
 fn reconcile_some(title: Str, tree: Tree, given: [Size], scores: [F64]) {
