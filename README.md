@@ -40,7 +40,7 @@ demo/main.stet is a longer program. `stet build demo/main.stet -o tmp/demo` buil
 
 | Call | What it does |
 |-|-|
-| `Tree(categories)` | Builds a tree from categories in any order. It fails unless they have distinct names and form one tree. |
+| `Tree(categories)` | Builds a tree from categories in any order. It fails unless they have distinct names and form one tree, whose root isn't hidden. |
 | `tree.nodes`, `tree.root`, `tree.position(name)` | Give each category's name, parent and depth, and its place in a list of scores. |
 | `tree.reconcile(scores)` | Returns the scores after the smallest squared adjustment that leaves no child above its parent. |
 | `tree.answer(scores, threshold)` | Reconciles the scores, and returns the answer's `name`, `position`, `depth` and adjusted `score`. |
@@ -55,7 +55,8 @@ demo/main.stet is a longer program. `stet build demo/main.stet -o tmp/demo` buil
   score is *above* the threshold. It stops if the best children tie. The root needn't clear the
   threshold, but its score is adjusted like any other. So don't give it, or any parent, 0 as a
   placeholder: that pulls its children down, and can make them tie. Leave it out instead, as in
-  [Scores for only some categories](#scores-for-only-some-categories).
+  [Scores for only some categories](#scores-for-only-some-categories). To keep a category from being
+  an answer, see [Hiding a category](#hiding-a-category).
 - **An error** is an answer that's neither the label nor one of its ancestors.
 - **The chosen threshold** is negative infinity if even the deepest answers are within the
   allowance. The allowance holds for the examples that you gave. New inputs may do worse, so check
@@ -112,6 +113,39 @@ fn main() {
   `:below_zero` with the name. Only `:sum` refuses a score below zero.
 
 The time goes by the size of the tree, however few pairs you give. It's about that of a whole list.
+
+## Hiding a category
+A category such as "placental mammal" can help to organize the scores, and still be no use as an
+answer. Mark it with `hidden: true`.
+
+```stet
+import labels/specificity { Category, Tree }
+
+fn main() {
+  tree = Tree([
+    Category { name: "animal" },
+    Category { name: "placental mammal", parent: "animal", hidden: true },
+    Category { name: "cat", parent: "placental mammal" },
+    Category { name: "dog", parent: "placental mammal" },
+  ])
+
+  Console.print("{tree.hidden}")  // [false, true, false, false]
+
+  scores = [1.0, 0.9, 0.3, 0.6]
+  Console.print(tree.answer(scores, 0.5).name)  // dog
+  Console.print(tree.answer(scores, 0.8).name)  // animal
+}
+```
+
+- **Any category but the root can be hidden,** even a leaf. That doesn't hide its descendants. A
+  hidden root is refused with the `TreeError` `:hidden_root`, which has its name.
+- **`tree.hidden`** has a Bool for each category, in the tree's order.
+- **A hidden category** takes a score, is adjusted or filled in, and competes with its siblings like
+  any other. The descent passes through it, and it can be an example's label.
+- **An answer that would be hidden** is its nearest visible ancestor instead, with that one's name,
+  position, depth and score. That goes for pairs too. Depth counts every level, hidden or not.
+- **Reports and the chosen threshold** go by those answers. So a wrong turn into a hidden category
+  is no error until the answer reaches a visible category below it.
 
 ## What's proved
 These hold for every input, on the floats themselves and with no tolerance.
