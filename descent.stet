@@ -49,11 +49,13 @@ fn Tree.descend(self, scores: [F64], threshold: Threshold) -> Size {
 
     // Each step so far cleared the threshold and beat its siblings.
     invariant @is_supported(scores, threshold, node)
+    invariant @is_nearest_visible(last_visible, node)
 
     node = child
     if not @hidden[node] { last_visible = node }
   }
 
+  proof last_visible_is_the_answer(self, scores, threshold, last_visible, node)
   last_visible
 }
 
@@ -155,10 +157,7 @@ pub proof fn raising_the_threshold_moves_toward_the_root(
     tree.covers(cautious.position, bold.position)
   }
 
-  if tree.reconcile(scores) returns adjusted
-      and tree.answer(scores, low) returns bold
-      and tree.answer(scores, high) returns cautious {
+  if tree.reconcile(scores) returns adjusted and tree.answer(scores, high) returns cautious {
     support_survives_lowering(tree, adjusted, low, high, cautious.position)
-    supported_covers_answer(tree, adjusted, low, cautious.position, bold.position)
   }
 }

@@ -87,9 +87,14 @@ fn Tree.first_step_away(self, label: Size, end: Size) -> Size? {
     decreases @depth_of(from_label) + @depth_of(from_end)
     invariant @covers(from_label, label) and @covers(from_end, end)
     invariant from_label == label or @nodes[from_label].depth >= @nodes[from_end].depth
-    invariant match step {
-      some(node) => @is_child(node, from_end) and @covers(node, end) and not @covers(node, label)
-      none => from_end == end
+    invariant if step is some(node) {
+      @is_step_away(node, label, end) and @depth_of(node) > @depth_of(from_end)
+    }
+
+    invariant every other in 0..@nodes.size {
+      if @is_step_away(other, label, end) {
+        @covers(other, from_end) or (step is some(node) and @depth_of(node) <= @depth_of(other))
+      }
     }
 
     proof ancestors_are_in_line(self, from_end, from_label, label)
@@ -101,6 +106,12 @@ fn Tree.first_step_away(self, label: Size, end: Size) -> Size? {
     } else {
       from_label = @parent(from_label)
     }
+  }
+
+  prove every other in 0..@nodes.size {
+    if @covers(other, from_end) { @covers(other, label) }
+  } by {
+    covering_is_transitive(self, other, from_end, label)
   }
 
   step
@@ -117,12 +128,16 @@ fn Tree.parent(self, node: Size) -> Size {
 fn Tree.scores_up_from(self, end: Size, scores: [F64]) -> List<F64> {
   proved require end < @nodes.size and scores.size == @nodes.size
 
-  claim identical(result, @path_scores(scores, end))
+  claim identical(result, @path_scores(scores, end, scores[end]))
   claim terminates
 
   var steps = List<F64>(), node = end, score = scores[end]
   while @nodes[node].parent is some(parent) {
     decreases @depth_of(node)
+    invariant identical(
+      steps + @path_scores(scores, node, score),
+      @path_scores(scores, end, scores[end]),
+    )
 
     if not @hidden[node] { score = scores[node] }
     steps.push(score)
@@ -145,20 +160,25 @@ pub spec fn Tree.is_example_of(self, example: Example, scores: [F64], truth: Int
 }
 
 spec fn Tree.is_first_step_away(self, step: Size?, label: Int, end: Int) -> Bool {
-  node = step else return @covers(end, label)
-  node < @nodes.size
-    and @covers(node, end)
-    and not @covers(node, label)
-    and @nodes[node].parent is some(fork)
-    and @covers(fork, label)
+  (if step is some(node) { @is_step_away(node, label, end) }) and every other in 0..@nodes.size {
+    if @is_step_away(other, label, end) {
+      step is some(node) and @depth_of(node) <= @depth_of(other)
+    }
+  }
 }
 
-spec fn Tree.path_scores(self, scores: [F64], node: Int) -> [F64] {
+spec fn Tree.is_step_away(self, node: Int, label: Int, end: Int) -> Bool {
+  @is_visible(node) and @covers(node, end) and not @covers(node, label)
+}
+
+// `below` is the score of the next visible node on the way down.
+spec fn Tree.path_scores(self, scores: [F64], node: Int, below: F64) -> [F64] {
   decreases @depth_of(node)
 
   if scores.size != @nodes.size or not 0 <= node < @nodes.size { return [] }
   parent = @nodes[node].parent else return []
-  [scores[node]] + @path_scores(scores, parent)
+  score = if @hidden[node] { below } else { scores[node] }
+  [score] + @path_scores(scores, parent, score)
 }
 
 // What an example says of a threshold is true of the answer that `Tree.answer` gives.

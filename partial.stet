@@ -217,10 +217,8 @@ pub proof fn raising_the_threshold_moves_a_partial_answer_toward_the_root(
   }
 
   if tree.reconcile_partial(pairs, filling) returns scores
-      and tree.answer_partial(pairs, filling, low) returns bold
       and tree.answer_partial(pairs, filling, high) returns cautious {
     support_survives_lowering(tree, evidence(scores), low, high, cautious.position)
-    supported_covers_answer(tree, evidence(scores), low, cautious.position, bold.position)
   }
 }
 

@@ -344,6 +344,13 @@ pub spec fn Tree.is_visible(self, node: Int) -> Bool {
   0 <= node < @nodes.size and not @hidden[node]
 }
 
+// Whether the upper node is the lower one if that's visible, or else its nearest visible ancestor.
+pub spec fn Tree.is_nearest_visible(self, upper: Int, lower: Int) -> Bool {
+  @is_visible(upper) and @covers(upper, lower) and every other in 0..@nodes.size {
+    if @is_visible(other) and @covers(other, lower) { @covers(other, upper) }
+  }
+}
+
 spec fn Tree.depth_of(self, node: Int) -> Int {
   if 0 <= node < @nodes.size { @nodes[node].depth } else { 0 }
 }

@@ -13,22 +13,42 @@ proof fn support_survives_lowering(tree: Tree, scores: [F64], low: F64, high: F6
   }
 }
 
-// The supported nodes are a single path, which runs from the root to the answer.
-proof fn supported_covers_answer(
+// Whether the evidence supports this node, and none of its children.
+spec fn Tree.ends_descent(self, scores: [F64], threshold: F64, node: Int) -> Bool {
+  @is_supported(scores, threshold, node) and every child in 0..@nodes.size {
+    if @is_child(child, node) { not @is_supported(scores, threshold, child) }
+  }
+}
+
+proof fn last_visible_is_the_answer(
   tree: Tree,
   scores: [F64],
   threshold: F64,
   node: Int,
-  answer: Int,
+  end: Int,
 ) {
-  require tree.is_supported(scores, threshold, node), tree.is_answer(scores, threshold, answer)
+  require tree.ends_descent(scores, threshold, end), tree.is_nearest_visible(node, end)
 
-  claim tree.covers(node, answer)
+  claim tree.is_answer(scores, threshold, node)
 
-  if tree.depth_of(node) <= tree.depth_of(answer) {
-    shallower_covers_deeper(tree, scores, threshold, node, answer)
+  ancestors_are_supported(tree, scores, threshold, node, end)
+  prove every other in 0..tree.nodes.size {
+    if tree.is_supported(scores, threshold, other) { tree.covers(other, end) }
+  } by {
+    supported_covers_end(tree, scores, threshold, other, end)
+  }
+}
+
+// The supported nodes are a single path, which runs from the root to the end of the descent.
+proof fn supported_covers_end(tree: Tree, scores: [F64], threshold: F64, node: Int, end: Int) {
+  require tree.is_supported(scores, threshold, node), tree.ends_descent(scores, threshold, end)
+
+  claim tree.covers(node, end)
+
+  if tree.depth_of(node) <= tree.depth_of(end) {
+    shallower_covers_deeper(tree, scores, threshold, node, end)
   } else {
-    nothing_is_deeper_than_answer(tree, scores, threshold, node, answer)
+    nothing_is_deeper_than_end(tree, scores, threshold, node, end)
   }
 }
 
@@ -52,22 +72,22 @@ proof fn shallower_covers_deeper(
   }
 }
 
-proof fn nothing_is_deeper_than_answer(
+proof fn nothing_is_deeper_than_end(
   tree: Tree,
   scores: [F64],
   threshold: F64,
   node: Int,
-  answer: Int,
+  end: Int,
 ) {
-  require tree.is_supported(scores, threshold, node), tree.is_answer(scores, threshold, answer)
+  require tree.is_supported(scores, threshold, node), tree.ends_descent(scores, threshold, end)
   decreases tree.depth_of(node)
 
-  claim tree.depth_of(node) <= tree.depth_of(answer)
+  claim tree.depth_of(node) <= tree.depth_of(end)
 
   if tree.nodes[node].parent is some(parent) {
-    nothing_is_deeper_than_answer(tree, scores, threshold, parent, answer)
-    if tree.depth_of(parent) == tree.depth_of(answer) {
-      one_is_supported_at_each_depth(tree, scores, threshold, parent, answer)
+    nothing_is_deeper_than_end(tree, scores, threshold, parent, end)
+    if tree.depth_of(parent) == tree.depth_of(end) {
+      one_is_supported_at_each_depth(tree, scores, threshold, parent, end)
     }
   }
 }
@@ -88,6 +108,15 @@ proof fn parent_covers_too(tree: Tree, upper: Int, lower: Int) {
   require 0 <= upper < tree.nodes.size, tree.covers(upper, lower)
 
   claim if tree.nodes[upper].parent is some(parent) { tree.covers(parent, lower) }
+}
+
+proof fn root_covers_all(tree: Tree, node: Int) {
+  require 0 <= node < tree.nodes.size
+  decreases tree.depth_of(node)
+
+  claim tree.covers(tree.root, node)
+
+  if tree.nodes[node].parent is some(parent) { root_covers_all(tree, parent) }
 }
 
 proof fn covering_is_transitive(tree: Tree, upper: Int, middle: Int, lower: Int) {
@@ -160,34 +189,66 @@ proof fn clearing_is_enough(tree: Tree, scores: [F64], threshold: F64, node: Int
   if tree.nodes[node].parent is some(parent) { clearing_is_enough(tree, scores, threshold, parent) }
 }
 
+// Whether these are the answers at this threshold and at the lowest, for consistent scores.
+spec fn Tree.are_answers(self, scores: [F64], threshold: F64, answer: Int, deepest: Int) -> Bool {
+  is_consistent(@nodes, scores)
+    and @is_answer(scores, threshold, answer)
+    and @is_answer(scores, -F64.infinity(), deepest)
+    and @covers(answer, deepest)
+}
+
+proof fn answer_reaches_steps_that_clear(
+  tree: Tree,
+  scores: [F64],
+  threshold: F64,
+  answer: Int,
+  deepest: Int,
+  node: Int,
+) {
+  require tree.are_answers(scores, threshold, answer, deepest), tree.covers(node, deepest)
+
+  claim if tree.is_visible(node) and node != tree.root {
+    (scores[node] > threshold) == (tree.depth_of(node) <= tree.depth_of(answer))
+  }
+
+  ancestors_are_supported(tree, scores, -F64.infinity(), node, deepest)
+  clearing_is_enough(tree, scores, threshold, node)
+  ancestor_is_no_deeper(tree, node, answer)
+  ancestors_are_in_line(tree, node, answer, deepest)
+  ancestors_are_supported(tree, scores, threshold, node, answer)
+}
+
 proof fn steps_that_clear_end_at_answer(
   tree: Tree,
   scores: [F64],
   threshold: F64,
   answer: Int,
+  deepest: Int,
   node: Int,
+  below: F64,
 ) {
-  require is_consistent(tree.nodes, scores), tree.is_supported(scores, -F64.infinity(), node)
-  require tree.is_answer(scores, threshold, answer)
-  require tree.covers(answer, node) or tree.is_supported(scores, threshold, node)
-  decreases tree.depth_of(node)
-
-  claim tree.path_scores(scores, node).count(score => score > threshold)
-    == min(tree.depth_of(answer), tree.depth_of(node))
-
-  clearing_is_enough(tree, scores, threshold, node)
-  ancestor_is_no_deeper(tree, answer, node)
-  if tree.is_supported(scores, threshold, node) {
-    nothing_is_deeper_than_answer(tree, scores, threshold, node, answer)
+  require tree.are_answers(scores, threshold, answer, deepest)
+  require 0 <= node < tree.nodes.size, tree.covers(node, deepest)
+  require if tree.hidden[node] {
+    (below > threshold) == (tree.depth_of(node) < tree.depth_of(answer))
   }
 
+  decreases tree.depth_of(node)
+
+  claim tree.path_scores(scores, node, below).count(score => score > threshold)
+    == min(tree.depth_of(answer), tree.depth_of(node))
+
+  answer_reaches_steps_that_clear(tree, scores, threshold, answer, deepest, node)
+  ancestors_are_in_line(tree, node, answer, deepest)
+  parent_covers_too(tree, node, deepest)
   if tree.nodes[node].parent is some(parent) {
-    steps_that_clear_end_at_answer(tree, scores, threshold, answer, parent)
+    step = if tree.hidden[node] { below } else { scores[node] }
+    steps_that_clear_end_at_answer(tree, scores, threshold, answer, deepest, parent, step)
   }
 }
 
 // The answer at any threshold is on the path to the deepest one, and it's wrong just if it has
-// taken that path's first step away from the label.
+// taken that path's first visible step away from the label.
 proof fn path_decides_every_threshold(
   tree: Tree,
   scores: [F64],
@@ -196,31 +257,32 @@ proof fn path_decides_every_threshold(
   wrong_step: Size?,
 ) {
   require is_consistent(tree.nodes, scores), tree.is_answer(scores, -F64.infinity(), deepest)
-  require tree.is_first_step_away(wrong_step, label, deepest)
+  require 0 <= label < tree.nodes.size, tree.is_first_step_away(wrong_step, label, deepest)
 
   claim every threshold: Threshold {
     every answer in 0..tree.nodes.size {
       if tree.is_answer(scores, threshold, answer) {
         (wrong_step is some(step) and scores[step] > threshold) == not tree.covers(answer, label)
-          and tree.path_scores(scores, deepest).count(score => score > threshold)
+          and tree.path_scores(scores, deepest, scores[deepest]).count(score => score > threshold)
             == tree.depth_of(answer)
       }
     }
   } by {
     support_survives_lowering(tree, scores, -F64.infinity(), threshold, answer)
-    supported_covers_answer(tree, scores, -F64.infinity(), answer, deepest)
-    steps_that_clear_end_at_answer(tree, scores, threshold, answer, deepest)
-    covering_is_transitive(tree, answer, deepest, label)
-    if wrong_step is some(step) and tree.nodes[step].parent is some(fork) {
-      ancestors_are_supported(tree, scores, -F64.infinity(), step, deepest)
-      clearing_is_enough(tree, scores, threshold, step)
-      if scores[step] > threshold {
-        supported_covers_answer(tree, scores, threshold, step, answer)
-        covering_is_transitive(tree, step, answer, label)
-      } else {
-        ancestors_are_in_line(tree, step, answer, deepest)
-        covering_is_transitive(tree, answer, fork, label)
-      }
+    steps_that_clear_end_at_answer(
+      tree,
+      scores,
+      threshold,
+      answer,
+      deepest,
+      deepest,
+      scores[deepest],
+    )
+    if wrong_step is some(step) {
+      answer_reaches_steps_that_clear(tree, scores, threshold, answer, deepest, step)
+      ancestors_are_in_line(tree, step, answer, deepest)
+      covering_is_transitive(tree, step, answer, label)
+      root_covers_all(tree, label)
     }
   }
 }
