@@ -22,6 +22,7 @@ pub type Tree {
   claim is_tree(@nodes, @root)
   claim @hidden.size == @nodes.size and not @hidden[@root]
   claim is_top_down(@top_down, @nodes)
+  claim @top_down == by_depth(@nodes)  // So hiding can't change the order of the work.
   claim every name, position in @positions {
     position < @nodes.size and @nodes[position].name == name
   }
@@ -53,15 +54,7 @@ pub TreeError is Shown {
 pub fn Tree.new(categories: [Category]) -> Tree fails TreeError {
   claim succeeds == (forms_tree(categories) and not hides_root(categories))
   claim if fails error { is_fault_of(error, categories) }
-  claim if succeeds {
-    result.nodes.size == categories.size and every at, node in result.nodes {
-      node.name == categories[at].name and match node.parent {
-        some(parent) => categories[at].parent == categories[parent].name
-        none => categories[at].parent is none
-      }
-    }
-  }
-
+  claim if succeeds { result.has_categories(categories) }
   claim if succeeds { result.hidden == categories.map(category => category.hidden) }
 
   positions = positions_by_name(categories)
@@ -227,6 +220,16 @@ pub spec fn forms_tree(categories: [Category]) -> Bool {
     })
     and (every category in categories { not has_unknown_parent(category, categories) })
     and every at in 0..categories.size { not is_own_ancestor(parents_of(categories), at) }
+}
+
+// Whether the nodes have these categories' names and parents.
+pub spec fn Tree.has_categories(self, categories: [Category]) -> Bool {
+  @nodes.size == categories.size and every at, node in @nodes {
+    node.name == categories[at].name and match node.parent {
+      some(parent) => categories[at].parent == categories[parent].name
+      none => categories[at].parent is none
+    }
+  }
 }
 
 pub spec fn hides_root(categories: [Category]) -> Bool {

@@ -1,0 +1,73 @@
+// Lemmas about two trees that differ only in which nodes are hidden.
+
+part of specificity
+
+proof fn hiding_keeps_the_nodes(before: [Category], after: [Category], plain: Tree, tree: Tree) {
+  require hides_more(before, after), plain.has_categories(before), tree.has_categories(after)
+
+  claim identical(plain.nodes, tree.nodes) and identical(plain.top_down, tree.top_down)
+
+  prove every at, node in tree.nodes { plain.nodes[at].parent == node.parent }
+  prove every at, node in tree.nodes { identical(plain.nodes[at], node) } by {
+    depth_follows_from_parents(plain, tree, at)
+  }
+}
+
+proof fn depth_follows_from_parents(plain: Tree, tree: Tree, node: Int) {
+  require plain.nodes.size == tree.nodes.size, 0 <= node < tree.nodes.size
+  require every at, other in tree.nodes { plain.nodes[at].parent == other.parent }
+  decreases tree.depth_of(node)
+
+  claim plain.depth_of(node) == tree.depth_of(node)
+
+  if tree.nodes[node].parent is some(parent) { depth_follows_from_parents(plain, tree, parent) }
+}
+
+proof fn answer_falls_back(
+  plain: Tree,
+  tree: Tree,
+  scores: [F64],
+  threshold: F64,
+  answer: Int,
+  moved: Int,
+) {
+  require identical(plain.nodes, tree.nodes)
+  require every node in 0..tree.nodes.size {
+    if plain.hidden[node] { tree.hidden[node] }
+  }
+
+  require plain.is_answer(scores, threshold, answer), tree.is_answer(scores, threshold, moved)
+
+  claim tree.is_nearest_visible(moved, answer)
+
+  support_ignores_hiding(plain, tree, scores, threshold, answer)
+  support_ignores_hiding(plain, tree, scores, threshold, moved)
+  covering_ignores_hiding(plain, tree, moved, answer)
+  prove every node in 0..tree.nodes.size {
+    if tree.covers(node, answer) { tree.is_supported(scores, threshold, node) }
+  } by {
+    ancestors_are_supported(tree, scores, threshold, node, answer)
+  }
+}
+
+proof fn support_ignores_hiding(plain: Tree, tree: Tree, scores: [F64], threshold: F64, node: Int) {
+  require identical(plain.nodes, tree.nodes)
+  decreases tree.depth_of(node)
+
+  claim plain.is_supported(scores, threshold, node) == tree.is_supported(scores, threshold, node)
+
+  if 0 <= node < tree.nodes.size and tree.nodes[node].parent is some(parent) {
+    support_ignores_hiding(plain, tree, scores, threshold, parent)
+  }
+}
+
+proof fn covering_ignores_hiding(plain: Tree, tree: Tree, upper: Int, lower: Int) {
+  require identical(plain.nodes, tree.nodes)
+  decreases tree.depth_of(lower)
+
+  claim plain.covers(upper, lower) == tree.covers(upper, lower)
+
+  if 0 <= lower < tree.nodes.size and tree.nodes[lower].parent is some(parent) {
+    covering_ignores_hiding(plain, tree, upper, parent)
+  }
+}
