@@ -49,6 +49,8 @@ fn Tree.descend(self, scores: [F64], threshold: Threshold) -> Size {
 
     // Each step so far cleared the threshold and beat its siblings.
     invariant @is_supported(scores, threshold, node)
+
+    // This would be the answer if the descent stopped here.
     invariant @is_nearest_visible(last_visible, node)
 
     node = child

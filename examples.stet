@@ -134,10 +134,6 @@ fn Tree.scores_up_from(self, end: Size, scores: [F64]) -> List<F64> {
   var steps = List<F64>(), node = end, score = scores[end]
   while @nodes[node].parent is some(parent) {
     decreases @depth_of(node)
-    invariant identical(
-      steps + @path_scores(scores, node, score),
-      @path_scores(scores, end, scores[end]),
-    )
 
     if not @hidden[node] { score = scores[node] }
     steps.push(score)

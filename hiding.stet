@@ -33,7 +33,6 @@ pub proof fn hiding_moves_only_hidden_answers(
     if plain.reconcile(scores) returns adjusted
         and plain.answer(scores, threshold) returns answer
         and tree.answer(scores, threshold) returns moved {
-      prove identical(tree.reconcile(scores), adjusted)
       answer_falls_back(plain, tree, adjusted, threshold, answer.position, moved.position)
     }
   }

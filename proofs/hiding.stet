@@ -7,7 +7,6 @@ proof fn hiding_keeps_the_nodes(before: [Category], after: [Category], plain: Tr
 
   claim identical(plain.nodes, tree.nodes) and identical(plain.top_down, tree.top_down)
 
-  prove every at, node in tree.nodes { plain.nodes[at].parent == node.parent }
   prove every at, node in tree.nodes { identical(plain.nodes[at], node) } by {
     depth_follows_from_parents(plain, tree, at)
   }

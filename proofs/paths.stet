@@ -211,7 +211,6 @@ proof fn answer_reaches_steps_that_clear(
     (scores[node] > threshold) == (tree.depth_of(node) <= tree.depth_of(answer))
   }
 
-  ancestors_are_supported(tree, scores, -F64.infinity(), node, deepest)
   clearing_is_enough(tree, scores, threshold, node)
   ancestor_is_no_deeper(tree, node, answer)
   ancestors_are_in_line(tree, node, answer, deepest)
