@@ -151,9 +151,11 @@ fn main() {
 These hold for every input, on the floats themselves and with no tolerance.
 - No call panics, and every call ends. Your own program can use the package under `must not panic`
   and `must terminate`.
-- Categories are accepted just if their names differ, one is the root, every parent is listed and
-  none is its own ancestor. A refusal's reason is true of the category that it names.
-- A tree that's accepted has the names and parents that were given, one root, and no cycle.
+- Categories are accepted just if their names differ, one is the root, the root isn't hidden, every
+  parent is listed and none is its own ancestor. A refusal's reason is true of the category that it
+  names.
+- A tree that's accepted has the names, parents and hidden marks that were given, one root, and no
+  cycle.
 - Any list with one finite score for each category is accepted, and no other is. When scores or a
   label are refused, the reason is true.
 - After adjustment, no child outscores its parent.
@@ -161,8 +163,8 @@ These hold for every input, on the floats themselves and with no tolerance.
   exact sum of squared differences.
 - If the scores were already consistent, they come back bit for bit. Where only some conflict, one
   that conflicts with no ancestor or descendant keeps its value.
-- Each step down to an answer clears the threshold and outscores its siblings, and no further step
-  would.
+- Each step down to an answer clears the threshold and outscores its siblings, and no further such
+  steps would reach a visible category.
 - Raising the threshold gives the same answer or one of its ancestors.
 - A report's errors and depths are exactly those of the answers that `answer` gives, with an
   ancestor counted as correct.
@@ -187,6 +189,12 @@ With scores for only some categories, these hold for either filling.
 - The rules above on each step to an answer, raising the threshold, a report and the chosen
   threshold all hold, however the examples are mixed.
 
+All of those hold whichever categories are hidden. So do these, for whole lists and for pairs.
+- A hidden category is never an answer.
+- Hiding categories, or more of them, leaves every reconciled score the same, bit for bit. At the
+  same threshold, it changes an answer only if that's now hidden, and then to its nearest visible
+  ancestor.
+
 The proofs stop at these points.
 - They assume the claims of Stet's standard library and of its big integers, and that some unproved
   library code works as its authors say.
@@ -208,7 +216,9 @@ The proofs stop at these points.
   rounding.
 - That `max_errors` is quick, however many examples there are.
 - That the order of the categories doesn't change an answer.
+- That any other fault in the categories is reported before a hidden root.
 
 test/large.stet also checks, with no tolerance, that the built code's adjustment is the smallest on
 trees of 200,000 nodes. It gives those trees pairs too, for all their leaves and for every second
-category. The times above are measured there, and aren't proved.
+category, and checks their answers with most levels hidden. The times above are measured there, and
+aren't proved.
