@@ -222,3 +222,6 @@ test/large.stet also checks, with no tolerance, that the built code's adjustment
 trees of 200,000 nodes. It gives those trees pairs too, for all their leaves and for every second
 category, and checks their answers with most levels hidden. The times above are measured there, and
 aren't proved.
+
+`sh slow/as_a_dependency.sh` adds the package to a new program, and proves and runs this page's
+examples there. That takes about two minutes with an empty cache, so .ci/run leaves it out.
