@@ -1,0 +1,38 @@
+# Reviews
+
+## 2027-01-08, of f3392a4
+**No bug was found.**
+
+### What I tried
+All of it ran in built programs that had added the package, as a user's would.
+- 20,000 random trees of up to 45 categories, against a separate model in exact fractions. They had
+  shuffled orders, odd names, hidden categories, whole lists and both fillings. The scores had many
+  ties, last-bit differences, and the smallest and largest floats. All 800,000 reconciled lists,
+  answers, reports and chosen thresholds agreed, with no tolerance.
+- 27,000 ways to describe three categories, with duplicates, cycles, unknown parents and hidden
+  roots. The right ones were accepted. Each refusal of scores, pairs or a label gave the right reason.
+- A chain of 200,000 categories, with scores built from a known answer, which came back exactly.
+- Six shapes of tree, in three orders, with six kinds of score. The slowest call took 0.2 s on
+  200,000 categories, and 1.5 s on 800,000. Calibrating on 2 million examples took 0.1 s or less.
+- The hidden-category ticket's answers, and README's examples, by slow/as_a_dependency.sh.
+
+### For the owner to decide
+None of these breaks the spec, but each could hurt a user.
+1. **The allowance is optimistic when there are few examples.** README warns that new inputs may do
+   worse, but not by how much. On a simulated classifier with `:rate(0.05)`, the chosen threshold's
+   error on new inputs averaged 9.6% with 20 examples, 5.9% with 100 and 5.1% with 1,000. Should
+   README give such figures, or `calibrate` offer a margin?
+2. **A few pairs on a large tree are slow in bulk.** README says that the time goes by the tree's
+   size. With five pairs on 200,000 categories, 1,000 examples took 5 to 6 s, so 50,000 would take
+   about five minutes. On 20,000 categories it would be 18 s. Is that fast enough?
+3. **An example keeps the hidden marks of the tree that made it.** Take the ticket's list 1, 0.25,
+   0.75, 0.25, 0.625, 0.125, 0.375, 0.25, labeled poodle, at threshold 0.5. An example made before
+   terrier was hidden still reports an error, though the new tree answers dog, which is correct.
+   README says that you can drop the scores, but you need them to make the example again. Should it
+   warn of that there?
+4. **A chosen threshold of negative infinity doesn't survive as plain text.** It prints as
+   `-Infinity`, for which `to_float` returns none. It does survive Stet's JSON, as a string. Should
+   README say how to save a threshold?
+
+I also saw the behavior that the owner has already settled: a NaN threshold or an allowance that's
+out of range panics in the caller, and a tie that adjusting made stops an answer.
