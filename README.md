@@ -149,11 +149,11 @@ fn main() {
 
 ## What's proved
 These hold for every input, on the floats themselves and with no tolerance.
-- No call panics, and every call ends. Your own program can use the package under `must not panic`
-  and `must terminate`.
-- Categories are accepted just if their names differ, one is the root, the root isn't hidden, every
-  parent is listed and none is its own ancestor. A refusal's reason is true of the category that it
-  names.
+- Every call ends, and none panics, so your own program can use the package under `must not panic`
+  and `must terminate`. But your code does panic if it passes a NaN threshold, or an allowance
+  that's out of range.
+- Categories are accepted if their names differ, there's one root and it isn't hidden, every parent
+  is listed, and no category is its own ancestor. Any others are refused, for a reason that's true.
 - A tree that's accepted has the names, parents and hidden marks that were given, one root, and no
   cycle.
 - Any list with one finite score for each category is accepted, and no other is. When scores or a
@@ -163,31 +163,32 @@ These hold for every input, on the floats themselves and with no tolerance.
   exact sum of squared differences.
 - If the scores were already consistent, they come back bit for bit. Where only some conflict, one
   that conflicts with no ancestor or descendant keeps its value.
-- Each step down to an answer clears the threshold and outscores its siblings, and no further such
-  steps would reach a visible category.
+- The answer is the deepest visible category that the evidence supports. A category is supported if
+  each step from the root down to it clears the threshold and outscores its siblings.
 - Raising the threshold gives the same answer or one of its ancestors.
-- A report's errors and depths are exactly those of the answers that `answer` gives, with an
-  ancestor counted as correct.
-- The chosen threshold makes no more errors than are allowed. No other threshold within the
-  allowance is lower, or gives any example a deeper answer.
-- A rate with up to four decimal places, among up to 4 billion examples, allows no more than that
-  share of errors, and allows any count that's under it. For any rate, the share that's allowed is
-  within it once it's rounded to a float, and one more error wouldn't be.
+- A report's errors and depths are exact, with an ancestor counted as correct. They go by the
+  answers of the tree that made each example, so make your examples again if you change what's
+  hidden.
+- On the examples that you gave, the chosen threshold makes no more errors than are allowed. No
+  other threshold within the allowance is lower, or gives any example a deeper answer.
+- The share of errors that a rate allows is within that rate, and one more error wouldn't be. The
+  share is worked out in floats. With up to four decimal places in the rate, and up to 4 billion
+  examples, rounding never allows a share that's over the rate, or rules out one that's under it.
 
 With scores for only some categories, these hold for either filling.
-- Pairs are accepted just if there are some, their names are known and differ, and their scores are
-  finite and, for a sum, not below zero. A refusal's reason is true of the name that it gives.
-- Your scores end up with none above a given ancestor's, and no other such floats are nearer to
-  them. The categories that you left out don't count toward that distance. If your scores already
-  agreed, they come back bit for bit.
+- Pairs are accepted if there's at least one, their names are known and differ, and their scores are
+  finite and, for a sum, not below zero. Any others are refused, for a reason that's true.
+- Your scores get the smallest adjustment that leaves none above a given ancestor's. The categories
+  that you left out don't count toward its size. If your scores already agreed, they come back bit
+  for bit.
 - Accepted pairs that name every category reconcile to what the whole list does, bit for bit.
-- A category that you left out has no score just if it has no given descendant. Otherwise it has the
-  highest of the nearest ones' adjusted scores, or a float that's nearest to their exact sum, cut
-  down as described above.
+- A category that you left out has no score if it has no given descendant. Otherwise it has the
+  highest of its nearest given descendants' adjusted scores, or their exact sum, rounded to a
+  nearest float and cut down as described above.
 - Every category with a score is the root, or has a parent that scores at least as much.
 - An answer always has a score.
-- The rules above on each step to an answer, raising the threshold, a report and the chosen
-  threshold all hold, however the examples are mixed.
+- The rules above on the answer, raising the threshold, reports and the chosen threshold hold too,
+  even if you mix examples from pairs and from whole lists.
 
 All of those hold whichever categories are hidden. So do these, for whole lists and for pairs.
 - A hidden category is never an answer.
@@ -199,10 +200,9 @@ The proofs stop at these points.
 - They assume the claims of Stet's standard library and of its big integers, and that some unproved
   library code works as its authors say.
 - A call can still run out of memory.
-- A NaN threshold, or a rate or a count of errors that's out of range, is stopped by its type, at
-  run time, in the calling code.
-- A distance is measured by `exact` in floats.stet, which reads a float's value from its bits. That
-  it keeps the floats' order is proved, and that it's their IEEE 754 value is tested.
+- The rules on the smallest adjustment and on sums take each float's value from its bits, by `exact`
+  in floats.stet. It's proved that this keeps the floats in order, but only tested that it gives
+  their IEEE 754 values.
 
 ## What's only tested
 - That each adjusted score is the optimum over the real numbers, rounded once, with a tie going to

@@ -10,7 +10,8 @@ All of it ran in built programs that had added the package, as a user's would.
   ties, last-bit differences, and the smallest and largest floats. All 800,000 reconciled lists,
   answers, reports and chosen thresholds agreed, with no tolerance.
 - 27,000 ways to describe three categories, with duplicates, cycles, unknown parents and hidden
-  roots. The right ones were accepted. Each refusal of scores, pairs or a label gave the right reason.
+  roots. The right ones were accepted. Each refusal of scores, pairs or a label gave the right
+  reason.
 - A chain of 200,000 categories, with scores built from a known answer, which came back exactly.
 - Six shapes of tree, in three orders, with six kinds of score. The slowest call took 0.2 s on
   200,000 categories, and 1.5 s on 800,000. Calibrating on 2 million examples took 0.1 s or less.
@@ -28,8 +29,8 @@ None of these breaks the spec, but each could hurt a user.
 3. **An example keeps the hidden marks of the tree that made it.** Take the ticket's list 1, 0.25,
    0.75, 0.25, 0.625, 0.125, 0.375, 0.25, labeled poodle, at threshold 0.5. An example made before
    terrier was hidden still reports an error, though the new tree answers dog, which is correct.
-   README says that you can drop the scores, but you need them to make the example again. Should it
-   warn of that there?
+   README says that you can drop the scores, but you need them to make the example again. Is the
+   line about this under "What's proved" enough warning?
 4. **A chosen threshold of negative infinity doesn't survive as plain text.** It prints as
    `-Infinity`, for which `to_float` returns none. It does survive Stet's JSON, as a string. Should
    README say how to save a threshold?
