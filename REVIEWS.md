@@ -37,3 +37,36 @@ None of these breaks the spec, but each could hurt a user.
 
 I also saw the behavior that the owner has already settled: a NaN threshold or an allowance that's
 out of range panics in the caller, and a tie that adjusting made stops an answer.
+
+## 2027-01-08, of 58d8282
+**No bug was found.** This second review looked where the one above didn't.
+
+### What I tried
+- Rounding, exhaustively: every tree of up to five categories, with every way to give or leave out
+  scores from five sets of four floats. They were neighbors at 0, 2^-1021, 1 and the largest float,
+  and a set whose sums fall halfway between floats. Hidden marks, labels and thresholds were random.
+  All 625,766 cases agreed with a separate exact model, in scores, answer and chosen threshold.
+- The same cases built for JavaScript and for Wasm. Both matched the native build bit for bit, and
+  both handled a chain of 200,000 categories.
+- Every rate with four decimal places, on 3,003 counts of up to 4 billion, against integer
+  arithmetic. Also 54,432 calibrations on tied zeros of both signs, and on the extreme floats.
+- Whether whole lists kept their answers and speed through both tickets, against cf0fe37 and
+  47ea97b. The answers were the same. Pairs added 3% to the instructions run, and hiding 0.01%.
+- Brooms, spiders, binomial trees, chains and chains of stars, with 200-byte names and scores chosen
+  to make the exact sums long. The slowest answer took 0.34 s on 400,000 categories.
+- One tree shared by several cores, which changed no result, and a million examples and refusals in
+  a row, which leaked no memory. A caller can't edit a tree or forge an example.
+- Categories and reports through JSON, the demo, and `stet release`, which all work.
+
+### For the owner to decide
+None of these breaks the spec. The names are from the ticket's tree.
+1. **Rounding a chosen threshold down can break the allowance badly.** The threshold is exactly the
+   score of a mistake, and with votes, many examples share that score. Take 100 examples with the
+   one pair Norfolk 1/3, of which 34 are labeled Norfolk and 66 tabby. `:rate(0.05)` chooses
+   0.3333333333333333, with no errors, but 0.333333 makes 66. Should README say to save every digit,
+   or to round up?
+2. **A log probability of negative infinity is refused,** so one class with probability 0 fails the
+   whole call. README says that infinities are refused. Should it also say to leave those classes
+   out, and give the rest as pairs with `:highest`?
+3. **Examples can't be saved.** `Example` has no JSON or bytes form. README says that you can drop
+   the scores, but you need them to calibrate again in a later run. Should it have one?
