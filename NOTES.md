@@ -27,6 +27,11 @@ When I hide categories, all of those rules hold too, and so do these.
 13. Hiding categories changes no reconciled score. At the same threshold, it changes an answer only
     if that answer is now hidden, and then to its nearest visible ancestor.
 
+When I keep a threshold for a later run, this holds.
+
+14. A threshold that I save and read back as README.md shows gives the same answers as the one that
+    was chosen.
+
 ## Decisions
 The owner has settled these.
 - The best child needs no lead beyond being ahead, so 0.91 is chosen over 0.90.

@@ -60,13 +60,48 @@ demo/main.stet is a longer program. `stet build demo/main.stet -o tmp/demo` buil
 - **An error** is an answer that's neither the label nor one of its ancestors.
 - **The chosen threshold** is negative infinity if even the deepest answers are within the
   allowance. The allowance holds for the examples that you gave. New inputs may do worse, so check
-  the threshold with `evaluate` on examples that it wasn't chosen from.
+  the threshold with `evaluate` on examples that it wasn't chosen from. To keep it for a later run,
+  see [Saving a threshold](#saving-a-threshold).
 - **A threshold that's NaN, a rate outside 0 to 1, or a count of errors outside 0 to 2^56, panics.**
   Check one that comes from outside with `Threshold.of(number)`, `Rate.of(number)` or
   `Size.of(number)`, which return none for those.
 
 Reconciling n scores takes O(n log² n) time at worst. On a typical machine, that's about 0.2 ms for
 1,400 categories and 50 ms for 200,000.
+
+## Saving a threshold
+Write a threshold with `json.encode`, and read it with `json.decode<Threshold>`. That gives back the
+same number, and so the same answers. Reading fails if the text isn't a threshold.
+
+```stet
+import json
+import labels/specificity { Category, Threshold, Tree, calibrate }
+
+fn main() {
+  tree = Tree([
+    Category { name: "animal" },
+    Category { name: "cat", parent: "animal" },
+    Category { name: "dog", parent: "animal" },
+  ])
+
+  for label in ["cat", "dog"] {
+    report = calibrate([tree.example([1.0, 0.25, 1.0 / 3.0], label)], :errors(0))
+
+    // This is 0.3333333333333333 for cat, and "-Infinity", with its quotes, for dog.
+    saved = json.encode(report.threshold)
+    threshold = json.decode<Threshold>(saved)
+    Console.print("{saved} reads back: {threshold == report.threshold}")  // true both times
+  }
+}
+```
+
+- **You may round a threshold up, but never down.** A chosen threshold is exactly the score of a
+  mistake that it has to prevent, and many examples can share that score. So 0.3333333333333333 can
+  make no errors in 100, where 0.333333 makes 66. Rounding up, to 0.333334, stays within the
+  allowance, though some answers may get broader. Up means higher, so -0.6667 can become -0.66.
+  `to_fixed` rounds to the nearest, which may be down.
+- **Don't read one with `to_float`.** A chosen threshold can be negative infinity, which prints as
+  `-Infinity`, and `to_float` refuses that.
 
 ## Scores for only some categories
 If your classifier scores only the leaves, or returns only its best few labels, give just those, as
@@ -214,6 +249,8 @@ The proofs stop at these points.
   with no tolerance, with a slow model on trees of up to 40 nodes.
 - That a rate allows a share that's exactly equal to it, as 0.29 does 29 errors in 100, in spite of
   rounding.
+- That a threshold that's saved as JSON is read back bit for bit, and that a chosen one stays within
+  its allowance when it's rounded up.
 - That `max_errors` is quick, however many examples there are.
 - That the order of the categories doesn't change an answer.
 - That any other fault in the categories is reported before a hidden root.
