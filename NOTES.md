@@ -39,6 +39,7 @@ The owner has settled these.
 - A score has to be above the threshold to clear it.
 - An answer that's more specific than its label is an error.
 - A threshold or an allowance that's out of range is stopped in the caller.
+- An example can't be saved, and goes by the tree that made it.
 
 ## Other rules
 - If several pairs are at fault, the refusal is about the first. A pair is checked for an unknown

@@ -44,7 +44,7 @@ demo/main.stet is a longer program. `stet build demo/main.stet -o tmp/demo` buil
 | `tree.nodes`, `tree.root`, `tree.position(name)` | Give each category's name, parent and depth, and its place in a list of scores. |
 | `tree.reconcile(scores)` | Returns the scores after the smallest squared adjustment that leaves no child above its parent. |
 | `tree.answer(scores, threshold)` | Reconciles the scores, and returns the answer's `name`, `position`, `depth` and adjusted `score`. |
-| `tree.example(scores, label)` | Makes a labeled example. It keeps just one path of the tree, so you can drop the scores. |
+| `tree.example(scores, label)` | Makes a labeled example, which lasts for one run and belongs to this tree. Keep its scores and label, to make it again. |
 | `evaluate(examples, threshold)` | Reports the number of `errors`, and the `total_depth` of the answers, which is an i128. |
 | `calibrate(examples, allowance)` | Reports on the lowest threshold within `:errors(count)` or `:rate(share)`. It fails if there are no examples. |
 | `allowance.max_errors(count)` | Returns how many errors an allowance permits among that many examples. |
@@ -57,6 +57,10 @@ demo/main.stet is a longer program. `stet build demo/main.stet -o tmp/demo` buil
   placeholder: that pulls its children down, and can make them tie. Leave it out instead, as in
   [Scores for only some categories](#scores-for-only-some-categories). To keep a category from being
   an answer, see [Hiding a category](#hiding-a-category).
+- **Examples last for one run, and belong to the tree that made them.** Each holds just one path of
+  that tree, so it takes little memory, but it can't be saved. Keep your categories, and each
+  example's label and scores, or its label, pairs and filling. You need them to calibrate in a later
+  run, or after any change to the tree.
 - **An error** is an answer that's neither the label nor one of its ancestors.
 - **The chosen threshold** is negative infinity if even the deepest answers are within the
   allowance. The allowance holds for the examples that you gave. New inputs may do worse, so check
@@ -134,7 +138,7 @@ fn main() {
 |-|-|
 | `tree.reconcile_partial(pairs, filling)` | Adjusts the given scores, and fills in the rest. It returns an `F64?` for each category, in the tree's order. |
 | `tree.answer_partial(pairs, filling, threshold)` | Reconciles the pairs, and descends as `answer` does. |
-| `tree.example_partial(pairs, filling, label)` | Makes a labeled example, which can be mixed with any others. |
+| `tree.example_partial(pairs, filling, label)` | Makes a labeled example, which can be mixed with this tree's others. |
 
 - **Only your scores are adjusted,** by the smallest squared adjustment that leaves none above that
   of a given ancestor. Filling in comes afterward, and doesn't change them.
@@ -172,6 +176,9 @@ fn main() {
 }
 ```
 
+- **When you change what's hidden, make your examples and choose the threshold again.** An old
+  example still goes by the old tree, so it can report an error that the new tree doesn't make, or
+  miss one that it does.
 - **Any category but the root can be hidden,** even a leaf. That doesn't hide its descendants. A
   hidden root is refused with the `TreeError` `:hidden_root`, which has its name.
 - **`tree.hidden`** has a Bool for each category, in the tree's order.

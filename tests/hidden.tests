@@ -1,5 +1,5 @@
 import random
-import specificity { Answer, Category, Filling, Report, Tree, TreeError, calibrate }
+import specificity { Answer, Category, Filling, Report, Tree, TreeError, calibrate, evaluate }
 import ./partial_model { Pairs, pets, random_pairs }
 import ./worlds { hiding, hiding_at_random, random_tenths, random_tree, tree_of }
 
@@ -134,4 +134,12 @@ test "a wrong turn into a hidden category is no error until it reaches a visible
   never_wrong = hiding(pets(), ["terrier", "Norfolk"]).example(likely_norfolk, "poodle")
   expect calibrate([never_wrong], :errors(0))
     == Report { threshold: lowest, examples: 1, errors: 0, total_depth: 1 }
+}
+
+test "an example goes by the tree that made it, so it has to be made again after hiding" {
+  before = pets().example(likely_norfolk, "poodle")
+  after = hiding(pets(), ["terrier"]).example(likely_norfolk, "poodle")
+  expect evaluate([before], 0.5)
+    == Report { threshold: 0.5, examples: 1, errors: 1, total_depth: 2 }
+  expect evaluate([after], 0.5) == Report { threshold: 0.5, examples: 1, errors: 0, total_depth: 1 }
 }
