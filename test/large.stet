@@ -4,25 +4,7 @@
 import random
 import specificity { Category, Example, Filling, Tree, calibrate }
 import ./optimum { find_flaw }
-
-const large_tree = 200_000
-
-data Mismatch { what: Text }
-
-Mismatch is Shown {
-  fn text(self) -> Text { "wrong result: {@what}" }
-}
-
-fn verify(is_right: Bool, what: Str) {
-  if not is_right { fail Mismatch { what } }
-}
-
-// Node 0 is the root, and `parent_of` gives an earlier node for each of the others.
-fn tree_of(size: Size, parent_of: fn(Int) -> Int) -> Tree {
-  Tree(List.filled_by(size, at => {
-    Category { name: "{at}", parent: if at == 0 { none } else { "{parent_of(at)}" } }
-  }))
-}
+import ./support { Mismatch, large_tree, tree_of, verify, with_hidden }
 
 fn reconcile_shape(shape: Str, edit rng: random.Rng, parent_of: fn(Int) -> Int) {
   tree = tree_of(large_tree, parent_of)
@@ -65,11 +47,7 @@ fn reconcile_shape(shape: Str, edit rng: random.Rng, parent_of: fn(Int) -> Int) 
 
 // Leaves visible just the levels whose depth is a multiple of `spacing`.
 fn hide_levels(shape: Str, plain: Tree, spacing: Int) {
-  tree = Tree(plain.nodes.map(node => Category {
-    name: node.name,
-    parent: node.parent.map(parent => "{parent}"),
-    hidden: node.depth % spacing != 0,
-  }))
+  tree = with_hidden(plain, node => node.depth % spacing != 0)
 
   // Later siblings score higher, which takes the descent to the bottom of a comb too.
   scores = List.filled_by(large_tree, at => F64(at) / F64(large_tree) - F64(tree.nodes[at].depth))
