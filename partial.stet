@@ -54,6 +54,13 @@ pub fn Tree.reconcile_partial(self, pairs: [(Text, F64)], filling: Filling) -> L
     }
   }
 
+  pruned = @pruned_to(pairs)
+  pruned.spread(pruned.tree.adjust_and_fill(pairs, filling), @nodes.size)
+}
+
+// This visits every node, so call it on a tree that's been pruned.
+fn Tree.adjust_and_fill(self, pairs: [(Text, F64)], filling: Filling) -> List<F64?>
+    fails PairError {
   given = @given_scores(pairs, filling)
   adjusted = @adjust(given)
   proof adjusted_scores_are_ceilings(self, given, adjusted)
@@ -84,7 +91,10 @@ pub fn Tree.answer_partial(
       and result.score == score
   }
 
-  @answer_from(as_evidence(@reconcile_partial(pairs, filling)), threshold)
+  pruned = @pruned_to(pairs)
+  scores = pruned.tree.adjust_and_fill(pairs, filling)
+  answer = pruned.tree.answer_from(as_evidence(scores), threshold)
+  Answer { ..answer, position: pruned.originals[answer.position] }
 }
 
 // Makes an example from its pairs and its true category, which needn't have a score.
@@ -100,7 +110,11 @@ pub fn Tree.example_partial(self, pairs: [(Text, F64)], filling: Filling, label:
   }
 
   truth = @position(label) else fail UnknownLabel { label }
-  @example_from(as_evidence(@reconcile_partial(pairs, filling)), truth)
+  pruned = @pruned_to(pairs)
+  scores = pruned.tree.adjust_and_fill(pairs, filling)
+
+  // Only a node that was kept can be an answer, so the label's nearest such ancestor stands for it.
+  pruned.tree.example_from(as_evidence(scores), @nearest_kept(pruned, truth))
 }
 
 fn as_evidence(reconciled: [F64?]) -> List<F64> {
