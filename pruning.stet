@@ -19,7 +19,7 @@ fn Tree.pruned_to(self, pairs: [(Text, F64)]) -> Pruned {
 
   hidden = originals.map(original => @hidden[original])
   root = positions[@nodes[@root].name]
-  Pruned { tree: Tree { top_down: by_depth(nodes), nodes, root, hidden, positions }, originals }
+  Pruned { tree: Tree.of_nodes(nodes, root, hidden, positions), originals }
 }
 
 // Returns the root, the nodes that the pairs name, and those between. Each is climbed through once.
@@ -45,6 +45,9 @@ fn Tree.nearest_kept(self, pruned: Pruned, start: Size) -> Size {
   var node = start
   loop {
     if pruned.tree.position(@nodes[node].name) is some(kept) { return kept }
-    node = @parent(node)
+
+    // A shortcut to a node that was kept might pass over a nearer one.
+    far = @shortcuts[node]
+    node = if pruned.tree.position(@nodes[far].name) is none { far } else { @parent(node) }
   }
 }

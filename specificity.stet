@@ -10,6 +10,7 @@ import big { Integer }
 import ./exact_mean { ExactMean }
 import ./floats { Finite, exact }
 
-part tree, adjustment, pools, descent, examples, calibration, partial, pruning, filling, hiding
+part tree, shortcuts, adjustment, pools, descent, examples, calibration
+part partial, pruning, filling, hiding
 part proofs/cycles, proofs/pools, proofs/least_squares, proofs/left_alone
 part proofs/paths, proofs/rates, proofs/partial, proofs/filling, proofs/sums, proofs/hiding

@@ -17,6 +17,7 @@ pub type Tree {
   pub readonly hidden: List<Bool>,
   positions: Map<Text, Size>,
   top_down: List<Size>,
+  shortcuts: List<Size>,
 }
   // There's one root, and every other node is one level below its parent, so there are no cycles.
   claim is_tree(@nodes, @root)
@@ -71,8 +72,17 @@ pub fn Tree.new(categories: [Category]) -> Tree fails TreeError {
     Node { name: categories[at].name, parent: parents[at], depth: depths[at] }
   })
 
-  hidden = categories.map(category => category.hidden)
-  Tree { top_down: by_depth(nodes), nodes, root, hidden, positions }
+  Tree.of_nodes(nodes, root, categories.map(category => category.hidden), positions)
+}
+
+fn Tree.of_nodes(
+  take nodes: List<Node>,
+  root: Size,
+  take hidden: List<Bool>,
+  take positions: Map<Text, Size>,
+) -> Tree {
+  top_down = by_depth(nodes)
+  Tree { shortcuts: shortcuts_of(nodes, root, top_down), top_down, nodes, root, hidden, positions }
 }
 
 // Returns a category's position in `nodes`, and so in a list of scores.
