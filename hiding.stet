@@ -60,11 +60,6 @@ pub proof fn hiding_moves_only_hidden_partial_answers(
 
   if Tree(before) returns plain and Tree(after) returns tree {
     hiding_keeps_the_nodes(before, after, plain, tree)
-    if plain.reconcile_partial(pairs, filling) returns scores
-        and plain.answer_partial(pairs, filling, threshold) returns answer
-        and tree.answer_partial(pairs, filling, threshold) returns moved {
-      prove identical(tree.reconcile_partial(pairs, filling), scores)
-      answer_falls_back(plain, tree, evidence(scores), threshold, answer.position, moved.position)
-    }
+    partial_answer_falls_back(plain, tree, pairs, filling, threshold)
   }
 }

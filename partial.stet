@@ -55,12 +55,39 @@ pub fn Tree.reconcile_partial(self, pairs: [(Text, F64)], filling: Filling) -> L
   }
 
   pruned = @pruned_to(pairs)
-  pruned.spread(pruned.tree.adjust_and_fill(pairs, filling), @nodes.size)
+  proof pruning_keeps_refusals(self, pruned, pairs, filling)
+  scores = pruned.tree.adjust_and_fill(pairs, filling)
+  all = pruned.spread(self, scores)
+  proof named_scores_spread(self, pruned, pairs)
+  proof spreading_keeps_the_rules(
+    self,
+    pruned,
+    pruned.tree.named_scores(pairs),
+    named,
+    filling,
+    scores,
+    all,
+  )
+  proof nothing_is_pruned(self, pruned, scores, all)
+  all
 }
 
 // This visits every node, so call it on a tree that's been pruned.
 fn Tree.adjust_and_fill(self, pairs: [(Text, F64)], filling: Filling) -> List<F64?>
     fails PairError {
+  spec named = @named_scores(pairs)
+
+  claim succeeds == @are_pairs(pairs, filling)
+  claim if fails error { @is_fault_of_pairs(error, pairs, filling) }
+  claim if succeeds { @is_reconciled(named, filling, result) }
+  claim if succeeds {
+    every whole: List<F64> {
+      if identical(named, whole.map(score => some(score))) {
+        identical(result, @reconcile(whole).map(score => some(score)))
+      }
+    }
+  }
+
   given = @given_scores(pairs, filling)
   adjusted = @adjust(given)
   proof adjusted_scores_are_ceilings(self, given, adjusted)
@@ -92,8 +119,17 @@ pub fn Tree.answer_partial(
   }
 
   pruned = @pruned_to(pairs)
+  proof pruning_keeps_refusals(self, pruned, pairs, filling)
   scores = pruned.tree.adjust_and_fill(pairs, filling)
   answer = pruned.tree.answer_from(as_evidence(scores), threshold)
+  proof pruning_keeps_the_answer(
+    self,
+    pruned,
+    scores,
+    pruned.spread(self, scores),
+    threshold,
+    answer.position,
+  )
   Answer { ..answer, position: pruned.originals[answer.position] }
 }
 
@@ -111,10 +147,22 @@ pub fn Tree.example_partial(self, pairs: [(Text, F64)], filling: Filling, label:
 
   truth = @position(label) else fail UnknownLabel { label }
   pruned = @pruned_to(pairs)
+  proof pruning_keeps_refusals(self, pruned, pairs, filling)
   scores = pruned.tree.adjust_and_fill(pairs, filling)
 
   // Only a node that was kept can be an answer, so the label's nearest such ancestor stands for it.
-  pruned.tree.example_from(as_evidence(scores), @nearest_kept(pruned, truth))
+  nearest = @nearest_kept(pruned, truth)
+  example = pruned.tree.example_from(as_evidence(scores), nearest)
+  proof pruning_keeps_the_example(
+    self,
+    pruned,
+    scores,
+    pruned.spread(self, scores),
+    example,
+    nearest,
+    truth,
+  )
+  example
 }
 
 fn as_evidence(reconciled: [F64?]) -> List<F64> {
@@ -199,6 +247,17 @@ pub spec fn Tree.is_fault_of_pairs(
     :not_finite(name) => any pair in pairs { pair.0 == name and not pair.1.is_finite() }
     :below_zero(name) => filling is :sum and any pair in pairs { pair.0 == name and pair.1 < 0.0 }
   }
+}
+
+// Whether the scores keep the rules that `reconcile_partial` claims of its result.
+spec fn Tree.is_reconciled(self, given: [F64?], filling: Filling, scores: [F64?]) -> Bool {
+  kept = only_given(given, evidence(scores))
+  are_partial_scores(@nodes, scores)
+    and parents_score_no_less(@nodes, scores)
+    and scores[@root] is not none
+    and @is_smallest_partial_adjustment(given, evidence(scores))
+    and (not @are_in_agreement(given) or identical(kept, given))
+    and @is_filled_in(kept, filling, scores)
 }
 
 // Whether the given nodes' values agree, and no other floats that do are nearer to their scores.

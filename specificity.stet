@@ -14,3 +14,4 @@ part tree, shortcuts, adjustment, pools, descent, examples, calibration
 part partial, pruning, filling, hiding
 part proofs/cycles, proofs/pools, proofs/least_squares, proofs/left_alone
 part proofs/paths, proofs/rates, proofs/partial, proofs/filling, proofs/sums, proofs/hiding
+part proofs/pruning, proofs/spreading

@@ -24,6 +24,7 @@ pub type Tree {
   claim @hidden.size == @nodes.size and not @hidden[@root]
   claim is_top_down(@top_down, @nodes)
   claim @top_down == by_depth(@nodes)  // So hiding can't change the order of the work.
+  claim are_shortcuts(@shortcuts, @nodes)
   claim every name, position in @positions {
     position < @nodes.size and @nodes[position].name == name
   }
@@ -81,6 +82,10 @@ fn Tree.of_nodes(
   take hidden: List<Bool>,
   take positions: Map<Text, Size>,
 ) -> Tree {
+  proved require is_tree(nodes, root) and hidden.size == nodes.size and not hidden[root]
+  proved require every name, at in positions { at < nodes.size and nodes[at].name == name }
+  proved require every at, node in nodes { positions.get(node.name) == at }
+
   top_down = by_depth(nodes)
   Tree { shortcuts: shortcuts_of(nodes, root, top_down), top_down, nodes, root, hidden, positions }
 }

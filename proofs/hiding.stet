@@ -70,3 +70,86 @@ proof fn covering_ignores_hiding(plain: Tree, tree: Tree, upper: Int, lower: Int
     covering_ignores_hiding(plain, tree, upper, parent)
   }
 }
+
+proof fn partial_answer_falls_back(
+  plain: Tree,
+  tree: Tree,
+  pairs: [(Text, F64)],
+  filling: Filling,
+  threshold: Threshold,
+) {
+  require identical(plain.nodes, tree.nodes)
+  require every node in 0..tree.nodes.size {
+    if plain.hidden[node] { tree.hidden[node] }
+  }
+
+  claim plain.are_pairs(pairs, filling) == tree.are_pairs(pairs, filling)
+  claim if plain.are_pairs(pairs, filling) {
+    identical(tree.reconcile_partial(pairs, filling), plain.reconcile_partial(pairs, filling))
+  }
+
+  claim if plain.answer_partial(pairs, filling, threshold) returns answer
+      and tree.answer_partial(pairs, filling, threshold) returns moved {
+    tree.is_nearest_visible(moved.position, answer.position)
+  }
+
+  prove plain.are_pairs(pairs, filling) == tree.are_pairs(pairs, filling)
+
+  reconciling_ignores_hiding(plain, tree, pairs, filling)
+  if plain.reconcile_partial(pairs, filling) returns scores
+      and plain.answer_partial(pairs, filling, threshold) returns answer
+      and tree.answer_partial(pairs, filling, threshold) returns moved {
+    prove identical(tree.reconcile_partial(pairs, filling), scores)
+    answer_falls_back(plain, tree, evidence(scores), threshold, answer.position, moved.position)
+  }
+}
+
+proof fn reconciling_ignores_hiding(
+  plain: Tree,
+  tree: Tree,
+  pairs: [(Text, F64)],
+  filling: Filling,
+) {
+  require identical(plain.nodes, tree.nodes)
+
+  claim if plain.reconcile_partial(pairs, filling) returns before
+      and tree.reconcile_partial(pairs, filling) returns after {
+    identical(before, after)
+  }
+
+  a = plain.pruned_to(pairs)
+  b = tree.pruned_to(pairs)
+  prove plain.root == tree.root
+  prove identical(
+    pairs.map(((name, _)) => plain.position(name)),
+    pairs.map(((name, _)) => tree.position(name)),
+  )
+  prove identical(a.originals, b.originals)
+  pruning_ignores_hiding(plain, tree, a, b)
+  if a.tree.adjust_and_fill(pairs, filling) returns scores
+      and b.tree.adjust_and_fill(pairs, filling) returns same {
+    filling_ignores_hiding(a.tree, b.tree, pairs, filling)
+    prove identical(scores, same)
+    spread_is_unique(plain, a, scores, a.spread(plain, scores), b.spread(tree, same))
+  }
+}
+
+proof fn pruning_ignores_hiding(plain: Tree, tree: Tree, a: Pruned, b: Pruned) {
+  require identical(plain.nodes, tree.nodes), identical(a.originals, b.originals)
+  require a.is_part_of(plain), b.is_part_of(tree)
+
+  claim identical(a.tree.nodes, b.tree.nodes)
+
+  prove every at, node in b.tree.nodes { identical(a.tree.nodes[at], node) }
+}
+
+proof fn filling_ignores_hiding(plain: Tree, tree: Tree, pairs: [(Text, F64)], filling: Filling) {
+  require identical(plain.nodes, tree.nodes)
+
+  claim if plain.adjust_and_fill(pairs, filling) returns before
+      and tree.adjust_and_fill(pairs, filling) returns after {
+    identical(before, after)
+  }
+
+  prove identical(plain.top_down, tree.top_down)
+}
