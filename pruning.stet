@@ -105,12 +105,7 @@ fn Pruned.spread(self, whole: Tree, scores: [F64?]) -> List<F64?> {
   claim @is_spread(whole, scores, result)
 
   var all = List<F64?>.filled(whole.nodes.size, none)
-  for at, original in @originals {
-    invariant every earlier in 0..at { identical(all[@originals[earlier]], scores[earlier]) }
-    invariant every node, entry in all { entry is none or @keeps(node) }
-
-    all[original] = scores[at]
-  }
+  for at, original in @originals { all[original] = scores[at] }
 
   all
 }
@@ -132,7 +127,6 @@ fn Tree.nearest_kept(self, pruned: Pruned, start: Size) -> Size {
 
     // A shortcut to a node that was kept might pass over a nearer one.
     far = @shortcuts[node]
-    prove not pruned.keeps(node) and node != @root
     proof an_ancestor_covers(self, far, node)
     proof nothing_kept_is_skipped(self, pruned, far, node)
     node = if pruned.tree.position(@nodes[far].name) is none { far } else { @parent(node) }

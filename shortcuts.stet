@@ -12,8 +12,6 @@ fn shortcuts_of(nodes: [Node], root: Size, top_down: [Size]) -> List<Size> {
 
   var shortcuts = nodes.map(node => node.parent else root)
   for node in top_down {
-    invariant are_shortcuts(shortcuts, nodes)
-
     parent = nodes[node].parent else continue
     near = shortcuts[parent]
     far = shortcuts[near]

@@ -139,8 +139,6 @@ proof fn pruning_ignores_hiding(plain: Tree, tree: Tree, a: Pruned, b: Pruned) {
   require a.is_part_of(plain), b.is_part_of(tree)
 
   claim identical(a.tree.nodes, b.tree.nodes)
-
-  prove every at, node in b.tree.nodes { identical(a.tree.nodes[at], node) }
 }
 
 proof fn filling_ignores_hiding(plain: Tree, tree: Tree, pairs: [(Text, F64)], filling: Filling) {
@@ -150,6 +148,4 @@ proof fn filling_ignores_hiding(plain: Tree, tree: Tree, pairs: [(Text, F64)], f
       and tree.adjust_and_fill(pairs, filling) returns after {
     identical(before, after)
   }
-
-  prove identical(plain.top_down, tree.top_down)
 }

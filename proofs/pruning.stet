@@ -122,8 +122,6 @@ proof fn supported_is_kept(
   require whole.is_supported(evidence(all), threshold, node)
 
   claim pruned.keeps(node)
-
-  prove pruned.originals[pruned.tree.root] == whole.root
 }
 
 proof fn pruning_keeps_the_answer(
@@ -150,8 +148,6 @@ proof fn pruning_keeps_the_answer(
 
   prove every node in 0..all.size {
     if whole.is_supported(evidence(all), threshold, node) { pruned.keeps(node) }
-  } by {
-    supported_is_kept(whole, pruned, few, all, threshold, node)
   }
 }
 

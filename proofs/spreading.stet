@@ -39,9 +39,6 @@ proof fn spreading_keeps_the_rules(
     evidence(all),
   )
   spreading_keeps_the_filling(whole, pruned, few_kept, all_kept, filling, few, all)
-  if whole.are_in_agreement(all_given) {
-    spread_is_unique(whole, pruned, few_given, all_kept, all_given)
-  }
 }
 
 proof fn spread_is_unique(whole: Tree, pruned: Pruned, few: [F64?], a: [F64?], b: [F64?]) {
@@ -140,7 +137,6 @@ proof fn spreading_keeps_the_change(
 
   claim pruned.tree.are_in_agreement(only_given(few_given, few))
       == whole.are_in_agreement(only_given(all_given, all)) by {
-    given_values_spread(whole, pruned, few_given, all_given, few, all)
     spreading_keeps_agreement(whole, pruned, only_given(few_given, few), only_given(all_given, all))
   }
 }
@@ -159,7 +155,6 @@ proof fn spreading_keeps_the_least_change(
 
   claim whole.is_smallest_partial_adjustment(all_given, all)
 
-  unfold pruned.tree.is_smallest_partial_adjustment(few_given, few)
   given_values_spread(whole, pruned, few_given, all_given, few, all)
   spreading_keeps_the_change(whole, pruned, few_given, all_given, few, all)
   prove are_partial_scores(whole.nodes, only_given(all_given, all))
@@ -170,7 +165,6 @@ proof fn spreading_keeps_the_least_change(
   } by {
     picked = pruned.originals.map(original => other[original])
     spreading_keeps_the_change(whole, pruned, few_given, all_given, picked, other)
-    prove are_scores(pruned.tree.nodes, picked)
   }
 }
 
@@ -341,14 +335,10 @@ proof fn nothing_is_pruned(whole: Tree, pruned: Pruned, few: [F64?], all: [F64?]
       and identical(pruned.tree.top_down, whole.top_down)
       and identical(few, all)
   } by {
-    prove every node in 0..all.size { node < few.size and pruned.originals[node] == node } by {
-      kept_in_place(pruned, node)
-    }
+    prove every node in 0..all.size { node < few.size and pruned.originals[node] == node }
 
     kept_in_place(pruned, all.size - 1)
     prove few.size == all.size by { prove pruned.originals[few.size - 1] < all.size }
-    prove every at, node in whole.nodes { identical(pruned.tree.nodes[at], node) }
-    prove identical(pruned.tree.nodes, whole.nodes)
   }
 }
 
@@ -359,8 +349,6 @@ proof fn kept_in_place(pruned: Pruned, node: Int) {
   decreases node
 
   claim node < pruned.originals.size and pruned.originals[node] == node
-
-  prove pruned.keeps(node)
 
   if node > 0 { kept_in_place(pruned, node - 1) }
 }
