@@ -27,10 +27,13 @@ When I hide categories, all of those rules hold too, and so do these.
 13. Hiding categories changes no reconciled score. At the same threshold, it changes an answer only
     if that answer is now hidden, and then to its nearest visible ancestor.
 
-When I keep a threshold for a later run, this holds.
+Between calibrating and using a threshold, these hold.
 
 14. A threshold that I save and read back as README.md shows gives the same answers as the one that
     was chosen.
+15. The time for an answer or an example from pairs goes by the given categories and their
+    ancestors, whatever the label and whatever is hidden. Skipping the other categories changes no
+    score, answer, report, chosen threshold or refusal, bit for bit.
 
 ## Decisions
 The owner has settled these.

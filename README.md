@@ -151,7 +151,10 @@ fn main() {
 - **A refusal** is a `PairError`: `:no_pairs`, or `:unknown_name`, `:given_twice`, `:not_finite` or
   `:below_zero` with the name. Only `:sum` refuses a score below zero.
 
-The time goes by the size of the tree, however few pairs you give. It's about that of a whole list.
+The time for an answer or an example goes by the categories that you give and their ancestors,
+however many others there are. On 200,000 categories, that's under 0.01 ms for five pairs that are
+eight levels down, and about 100 ms for all the leaves. `reconcile_partial` returns an entry for
+every category, so its time goes by the size of the tree too.
 
 ## Hiding a category
 A category such as "placental mammal" can help to organize the scores, and still be no use as an
@@ -259,13 +262,18 @@ The proofs stop at these points.
 - That a threshold that's saved as JSON is read back bit for bit, and that a chosen one stays within
   its allowance when it's rounded up.
 - That `max_errors` is quick, however many examples there are.
+- That the time for an answer or an example from pairs doesn't go by the other categories.
+  test/other_categories.stet compares it before and after adding nearly 200,000 of them, and
+  test/few_pairs.stet makes 50,000 calls at a time.
+- That skipping those categories changes no bit of a result, even the sign of a zero. The proved
+  rules hold all the same.
 - That the order of the categories doesn't change an answer.
 - That any other fault in the categories is reported before a hidden root.
 
 test/large.stet also checks, with no tolerance, that the built code's adjustment is the smallest on
 trees of 200,000 nodes. It gives those trees pairs too, for all their leaves and for every second
-category, and checks their answers with most levels hidden. The times above are measured there, and
-aren't proved.
+category, with a limit of two seconds a call, and checks their answers with most levels hidden. The
+times above are measured by the scripts in test/, and aren't proved.
 
 `sh slow/as_a_dependency.sh` adds the package to a new program, and proves and runs this page's
 examples there. That takes about two minutes with an empty cache, so .ci/run leaves it out.

@@ -68,9 +68,8 @@ fn reconcile_some(title: Str, tree: Tree, given: [Size], scores: [F64]) {
   pairs: List<(Text, F64)> = List.filled_by(given.size, at => ("{given[at]}", scores[at]))
   expected = with_only(tree, given).reconcile([F64.max_value()] + scores)
   for filling in Filling.all {
-    start = Clock.monotonic()
-    reconciled = tree.reconcile_partial(pairs, filling)
-    Console.print("{title}, {filling.name}: {(Clock.monotonic() - start).ms()} ms")
+    what = "{title}, {filling.name}"
+    reconciled = timed(what, () => tree.reconcile_partial(pairs, filling))
     for at, node in given {
       verify(reconciled[node] == expected[at + 1], "a given score")
     }
@@ -81,10 +80,21 @@ fn reconcile_some(title: Str, tree: Tree, given: [Size], scores: [F64]) {
       }
     }
 
-    deepest = tree.answer_partial(pairs, filling, -F64.infinity())
-    report = calibrate([tree.example_partial(pairs, filling, deepest.name)], :errors(0))
+    deepest = timed("{what}, answer", () => tree.answer_partial(pairs, filling, -F64.infinity()))
+    example = timed("{what}, example", () => tree.example_partial(pairs, filling, deepest.name))
+    report = calibrate([example], :errors(0))
     verify(report.errors == 0 and report.total_depth == deepest.depth, "the deepest answer")
   }
+}
+
+// Prints how long a call took, and fails if that's more than a couple of seconds.
+fn timed<T: Owned, E>(title: Str, call: fn() -> T fails E) -> T {
+  start = Clock.monotonic()
+  outcome = call()
+  time = Clock.monotonic() - start
+  Console.print("{title}: {time.ms()} ms")
+  verify(time <= 2s, "{title} took {time}")
+  outcome
 }
 
 // A tree of just these nodes, which are in rising order, under a new root.
