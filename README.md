@@ -63,15 +63,33 @@ demo/main.stet is a longer program. `stet build demo/main.stet -o tmp/demo` buil
   run, or after any change to the tree.
 - **An error** is an answer that's neither the label nor one of its ancestors.
 - **The chosen threshold** is negative infinity if even the deepest answers are within the
-  allowance. The allowance holds for the examples that you gave. New inputs may do worse, so check
-  the threshold with `evaluate` on examples that it wasn't chosen from. To keep it for a later run,
-  see [Saving a threshold](#saving-a-threshold).
+  allowance. To keep it for a later run, see [Saving a threshold](#saving-a-threshold). The
+  allowance holds for the examples that you gave. With few of them, new inputs can do much worse, as
+  in [How many examples you need](#how-many-examples-you-need).
 - **A threshold that's NaN, a rate outside 0 to 1, or a count of errors outside 0 to 2^56, panics.**
   Check one that comes from outside with `Threshold.of(number)`, `Rate.of(number)` or
   `Size.of(number)`, which return none for those.
 
 Reconciling n scores takes O(n log² n) time at worst. On a typical machine, that's about 0.2 ms for
 1,400 categories and 50 ms for 200,000.
+
+## How many examples you need
+These figures come from a simulation, and not from a real classifier, so yours will differ. For each
+row, 1,000 thresholds were chosen with `:rate(0.05)`, each from its own examples, and then tried on
+100,000 new inputs.
+
+| Examples | Thresholds over 5% on new inputs | Average error | 1 in 20 was worse than | Worst |
+|-:|-:|-:|-:|-:|
+| 20 | 723 of 1,000 | 9.5% | 22.1% | 29.9% |
+| 100 | 593 of 1,000 | 5.9% | 10.0% | 15.5% |
+| 1,000 | 536 of 1,000 | 5.1% | 6.2% | 7.1% |
+
+More examples make a miss smaller, but about half of the thresholds still go over. If you need to
+stay under a rate, ask for a lower one, and check the threshold with `evaluate` on examples that it
+wasn't chosen from.
+
+test/few_examples.stet is the simulation. Its classifier returns the best five of 64 leaves, in a
+tree of 85 categories, and the rest are filled in by `:sum`.
 
 ## Saving a threshold
 Write a threshold with `json.encode`, and read it with `json.decode<Threshold>`. That gives back the
