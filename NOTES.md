@@ -43,6 +43,8 @@ The owner has settled these.
 - An answer that's more specific than its label is an error.
 - A threshold or an allowance that's out of range is stopped in the caller.
 - An example can't be saved, and goes by the tree that made it.
+- The chosen threshold has no margin for new inputs.
+- A score of negative infinity is refused, even as a log probability.
 
 ## Other rules
 - If several pairs are at fault, the refusal is about the first. A pair is checked for an unknown

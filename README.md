@@ -51,6 +51,9 @@ demo/main.stet is a longer program. `stet build demo/main.stet -o tmp/demo` buil
 
 - **Scores** are any finite numbers, one for every category. They needn't add up to anything. A
   list of the wrong length, or with a NaN or an infinity, is refused.
+- **A log probability of negative infinity** is refused too, in a list or in a pair. Leave such
+  categories out, and give the rest as pairs, filled by `:highest`, as in
+  [Scores for only some categories](#scores-for-only-some-categories).
 - **An answer** starts at the root, and moves to the best child for as long as that child's adjusted
   score is *above* the threshold. It stops if the best children tie. The root needn't clear the
   threshold, but its score is adjusted like any other. So don't give it, or any parent, 0 as a
@@ -128,7 +131,7 @@ fn main() {
 ## Scores for only some categories
 If your classifier scores only the leaves, or returns only its best few labels, give just those, as
 pairs of a name and a score in any order. Choose `:highest` to fill in the rest if they're separate
-confidences, or `:sum` if they're probabilities or votes.
+confidences or log probabilities, or `:sum` if they're probabilities or votes.
 
 ```stet
 import labels/specificity { Category, Tree, calibrate }

@@ -63,6 +63,13 @@ test "bad pairs and an unknown label are refused" {
   expect pets().example_partial([], :sum, "wolf") fails UnknownLabel { label: "wolf" }
 }
 
+test "a log probability of negative infinity is refused, but its category can be left out" {
+  pairs: Pairs = [("Norfolk", -0.5), ("Norwich", -2.0), ("tabby", lowest)]
+  expect pets().answer_partial(pairs, :highest, -1.0) fails :not_finite("tabby")
+  expect pets().answer_partial(pairs.filter(pair => pair.1 != lowest), :highest, -1.0)
+    == Answer { name: "Norfolk", position: 6, depth: 3, score: -0.5 }
+}
+
 fn descend_slowly(tree: Tree, scores: [F64?], threshold: F64, from: Int) -> Int {
   var children = List<(F64, Int)>()
   for at, node in tree.nodes {
