@@ -64,6 +64,7 @@ fn with_ancestors(nodes: [Node], root: Size, named: [Size?]) -> List<Size> {
   originals
 }
 
+// Copies these nodes into a tree of their own, and points each at its parent's new position.
 fn Tree.with_only(self, take originals: List<Size>) -> Pruned {
   proved require are_rooted(originals, @nodes, @root) and is_rising(originals)
 

@@ -326,7 +326,7 @@ proof fn spreading_keeps_the_filling(
   }
 }
 
-// If every node has a score, then nothing was cut off.
+// If every node was kept, the pruned tree does the same work as the whole one, in the same order.
 proof fn nothing_is_pruned(whole: Tree, pruned: Pruned, few: [F64?], all: [F64?]) {
   require pruned.is_part_of(whole), pruned.is_spread(whole, few, all)
 
