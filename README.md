@@ -55,7 +55,8 @@ demo/main.stet is a longer program. `stet build demo/main.stet -o tmp/demo` buil
   categories out, and give the rest as pairs, filled by `:highest`, as in
   [Scores for only some categories](#scores-for-only-some-categories).
 - **An answer** starts at the root, and moves to the best child for as long as that child's adjusted
-  score is *above* the threshold. It stops if the best children tie. The root needn't clear the
+  score is *above* the threshold. Any lead is enough, so 0.91 is chosen over 0.90. It stops if the
+  best children tie, even if adjusting or filling made the tie. The root needn't clear the
   threshold, but its score is adjusted like any other. So don't give it, or any parent, 0 as a
   placeholder: that pulls its children down, and can make them tie. Leave it out instead, as in
   [Scores for only some categories](#scores-for-only-some-categories). To keep a category from being
