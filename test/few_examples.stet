@@ -4,7 +4,8 @@
 import io
 import random
 import specificity { Example, Tree, calibrate }
-import ./support { tree_of, verify }
+import ./support { verify }
+import ./trees { grow_tree }
 
 const allowed_rate = 0.05
 const thresholds = 1000
@@ -47,7 +48,7 @@ fn table_row(examples: Int, error_rates: [F64]) -> Text {
 
 fn main() {
   var rng = random.new(1)
-  tree = tree_of(1 + 4 + 16 + 64, at => (at - 1) / 4)
+  tree = grow_tree(1 + 4 + 16 + 64, at => (at - 1) / 4)
   leaves = List<Size>.filled_by(tree.nodes.size, at => at).filter(at => tree.nodes[at].depth == 3)
   unseen = List.filled_by(new_inputs, _ => simulate_example(tree, leaves, edit rng))
   rows = [20, 100, 1000].map(count => {

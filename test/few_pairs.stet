@@ -1,7 +1,8 @@
 // Checks that a few pairs on a large tree give the right answers and examples, and quickly.
 
 import specificity { Answer, Example, Filling, Report, Tree, calibrate }
-import ./support { large_tree, tree_of, verify, with_hidden }
+import ./support { large_tree, verify }
+import ./trees { grow_tree, hiding }
 
 const best_five: List<(Text, F64)> = [
   ("199999", 0.5),
@@ -27,7 +28,7 @@ fn in_bulk<E>(title: Str, work: fn() fails E) {
 }
 
 fn five_children_each() {
-  tree = tree_of(large_tree, at => (at - 1) / 5)
+  tree = grow_tree(large_tree, at => (at - 1) / 5)
   verify_answer(tree.answer_partial(best_five, :sum, 0.25), 199_999, depth: 8, score: 0.5)
   verify_answer(tree.answer_partial(best_five, :sum, 0.5), 39_999, depth: 7, score: 0.625)
   verify_answer(tree.answer_partial(best_five, :sum, 0.625), 7999, depth: 6, score: 0.75)
@@ -38,14 +39,14 @@ fn five_children_each() {
   expected = Report { threshold: 0.5, examples: 50_000, errors: 0, total_depth: 350_000 }
   verify(calibrate(examples, :errors(0)) == expected, "the calibration")
 
-  hiding = with_hidden(tree, node => node.name == "39999")
-  verify_answer(hiding.answer_partial(best_five, :sum, 0.5), 7999, depth: 6, score: 0.75)
-  report = calibrate([hiding.example_partial(best_five, :sum, "199995")], :errors(0))
+  one_hidden = hiding(tree, ["39999"])
+  verify_answer(one_hidden.answer_partial(best_five, :sum, 0.5), 7999, depth: 6, score: 0.75)
+  report = calibrate([one_hidden.example_partial(best_five, :sum, "199995")], :errors(0))
   verify(report == Report { threshold: 0.5, examples: 1, errors: 0, total_depth: 6 }, "hiding")
 }
 
 fn all_under_the_root() {
-  tree = tree_of(large_tree, _ => 0)
+  tree = grow_tree(large_tree, _ => 0)
   for filling in Filling.all {
     in_bulk("answers by {filling.name}", () => {
       verify_answer(tree.answer_partial(best_five, filling, 0.25), 199_999, depth: 1, score: 0.5)

@@ -4,10 +4,11 @@
 import random
 import specificity { Category, Example, Filling, Tree, calibrate }
 import ./optimum { find_flaw }
-import ./support { Mismatch, large_tree, tree_of, verify, with_hidden }
+import ./support { Mismatch, large_tree, verify }
+import ./trees { grow_tree, hiding_where }
 
 fn reconcile_shape(shape: Str, edit rng: random.Rng, parent_of: fn(Int) -> Int) {
-  tree = tree_of(large_tree, parent_of)
+  tree = grow_tree(large_tree, parent_of)
   for (kind, scores) in [
     ("random", tree.nodes.map(_ => rng.float())),
     ("rising", List.filled_by(large_tree, at => F64(at) / F64(large_tree))),
@@ -47,7 +48,7 @@ fn reconcile_shape(shape: Str, edit rng: random.Rng, parent_of: fn(Int) -> Int) 
 
 // Leaves visible just the levels whose depth is a multiple of `spacing`.
 fn hide_levels(shape: Str, plain: Tree, spacing: Int) {
-  tree = with_hidden(plain, node => node.depth % spacing != 0)
+  tree = hiding_where(plain, node => node.depth % spacing != 0)
 
   // Later siblings score higher, which takes the descent to the bottom of a comb too.
   scores = List.filled_by(large_tree, at => F64(at) / F64(large_tree) - F64(tree.nodes[at].depth))
@@ -107,7 +108,7 @@ fn with_only(tree: Tree, kept: [Size]) -> Tree {
     if nearest[at] == 0 and node.parent is some(parent) { nearest[at] = nearest[parent] }
   }
 
-  tree_of(kept.size + 1, at => {
+  grow_tree(kept.size + 1, at => {
     if tree.nodes[kept[at - 1]].parent is some(parent) { nearest[parent] } else { 0 }
   })
 }
@@ -115,7 +116,7 @@ fn with_only(tree: Tree, kept: [Size]) -> Tree {
 // The tree has as many nodes as the one over ImageNet's 1,000 classes. Scores are noise, with a
 // boost along the label's path.
 fn calibrate_many(edit rng: random.Rng, count: Int) {
-  tree = tree_of(1372, at => (at - 1) / 4)
+  tree = grow_tree(1372, at => (at - 1) / 4)
   start = Clock.monotonic()
   var examples = List<Example>()
   for _ in 0..count {

@@ -4,7 +4,8 @@
 
 import random
 import specificity { Filling, Tree }
-import ./support { large_tree, tree_of, verify, with_hidden }
+import ./support { large_tree, verify }
+import ./trees { grow_tree, hiding_where }
 
 // Noise stays well under this, and even one quick pass over the large tree is far above it.
 const most_slowdown = 10
@@ -51,9 +52,9 @@ fn compare(shape: Shape, hidden_share: F64, edit rng: random.Rng) {
   size = rng.between(20, 40)
   parents = List.filled_by(size, at => rng.below(max(at, 1)))
   is_hidden = List.filled_by(large_tree, depth => depth > 0 and rng.chance(hidden_share))
-  small = with_hidden(tree_of(size, at => parents[at]), node => is_hidden[node.depth])
-  large = with_hidden(
-    tree_of(large_tree, at => parents.get(at) else shape.parent_of(at, size, edit rng)),
+  small = hiding_where(grow_tree(size, at => parents[at]), node => is_hidden[node.depth])
+  large = hiding_where(
+    grow_tree(large_tree, at => parents.get(at) else shape.parent_of(at, size, edit rng)),
     node => is_hidden[node.depth],
   )
 

@@ -1,6 +1,7 @@
 import random
 import specificity { ScoreError }
-import ./worlds { animals, is_at_or_above, random_tenths, random_tree, tree_of }
+import /test/trees { tree_of }
+import ./worlds { animals, is_at_or_above, random_tenths, random_tree }
 
 test "a child that outscores its parent meets it halfway" {
   expect tree_of([none, 0]).reconcile([0.25, 0.75]) == [0.5, 0.5]

@@ -1,8 +1,9 @@
 import random
 import specificity { Allowance, Example, NoExamples, Rate, Report, calibrate }
+import /test/trees { tree_of }
 import ./worlds {
   examples_of, hiding_at_random, random_labeled, random_tree, report_by_answering,
-  telling_thresholds, tree_of,
+  telling_thresholds,
 }
 
 // Examples in which the classifier picks "1" with these scores, and is wrong or right.

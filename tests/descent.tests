@@ -1,8 +1,7 @@
 import random
 import specificity { Answer, Category, Threshold, Tree }
-import ./worlds {
-  Spread, animals, is_at_or_above, random_scores, random_tenths, random_tree, tree_of,
-}
+import /test/trees { categories_of, tree_of }
+import ./worlds { Spread, animals, is_at_or_above, random_scores, random_tenths, random_tree }
 
 const torn_between_terriers: List<F64> = [1.0, 0.95, 0.05, 0.8, 0.15, 0.42, 0.38]
 
@@ -75,10 +74,8 @@ fn expect_same_when_shuffled(
 ) {
   var order = List.filled_by(scores.size, at => at)
   rng.shuffle(edit order)
-  shuffled = Tree(order.map(at => {
-    Category { name: "{at}", parent: tree.nodes[at].parent.map(parent => "{parent}") }
-  }))
-
+  categories = categories_of(tree)
+  shuffled = Tree(order.map(at => categories[at]))
   before = tree.answer(scores, threshold)
   after = shuffled.answer(order.map(at => scores[at]), threshold)
   expect after.name == before.name and after.score == before.score

@@ -1,7 +1,8 @@
 import random
 import specificity { Answer, Category, Filling, Report, Tree, TreeError, calibrate, evaluate }
+import /test/trees { hiding, tree_of }
 import ./partial_model { Pairs, pets, random_pairs }
-import ./worlds { hiding, hiding_at_random, random_tenths, random_tree, tree_of }
+import ./worlds { hiding_at_random, random_tenths, random_tree }
 
 const lowest = -F64.infinity()
 

@@ -6,7 +6,8 @@ import big { Integer }
 import random
 import specificity { Tree }
 import /test/optimum { find_flaw }
-import ./worlds { Spread, random_scores, random_tenths, random_tree, tree_of }
+import /test/trees { tree_of }
+import ./worlds { Spread, random_scores, random_tenths, random_tree }
 
 const max_nodes = 7
 

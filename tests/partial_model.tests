@@ -4,7 +4,8 @@ import big { Integer }
 import random
 import specificity { Category, Filling, Tree }
 import /test/optimum { exactly }
-import ./worlds { Spread, is_at_or_above, random_scores, tree_of }
+import /test/trees { tree_of }
+import ./worlds { Spread, is_at_or_above, random_scores }
 
 pub type Pairs = List<(Text, F64)>
 

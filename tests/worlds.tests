@@ -2,6 +2,7 @@
 
 import random
 import specificity { Category, Example, Report, Threshold, Tree }
+import /test/trees { hiding, tree_of }
 
 // Scores for this tree come in the order animal, dog, cat, terrier, beagle, norfolk, norwich.
 pub fn animals() -> Tree {
@@ -16,13 +17,6 @@ pub fn animals() -> Tree {
   ])
 }
 
-// Each node is named by its position, and its entry is its parent's.
-pub fn tree_of(parents: [Int?]) -> Tree {
-  Tree(List.filled_by(parents.size, at => {
-    Category { name: "{at}", parent: parents[at].map(parent => "{parent}") }
-  }))
-}
-
 // A tree of 1 to `max_size` nodes, from a chain to a bush, whose nodes are listed in any order.
 pub fn random_tree(edit rng: random.Rng, max_size: Int) -> Tree {
   var order = List.filled_by(1 + rng.below(max_size), at => at)
@@ -34,15 +28,6 @@ pub fn random_tree(edit rng: random.Rng, max_size: Int) -> Tree {
   }
 
   tree_of(parents)
-}
-
-// The same tree, with just these categories hidden.
-pub fn hiding(tree: Tree, names: [Text]) -> Tree {
-  Tree(tree.nodes.map(node => Category {
-    name: node.name,
-    parent: node.parent.map(parent => tree.nodes[parent].name),
-    hidden: names.has(node.name),
-  }))
 }
 
 // The same tree, with anything from none to all of the categories below its root hidden.
