@@ -1,7 +1,7 @@
 import random
 import specificity { ScoreError }
 import /test/trees { tree_of }
-import ./worlds { animals, is_at_or_above, random_tenths, random_tree }
+import ./worlds { is_at_or_above, pets, random_tenths, random_tree }
 
 test "a child that outscores its parent meets it halfway" {
   expect tree_of([none, 0]).reconcile([0.25, 0.75]) == [0.5, 0.5]
@@ -16,8 +16,8 @@ test "a pool that has been pulled down takes in what now outscores it" {
 }
 
 test "consistent scores come back bit for bit" {
-  scores = [0.1, 0.1, -0.0, 0.1, 5e-324, 0.1, -7.0]
-  expect animals().reconcile(scores).map(score => score.bits()) == scores.map(score => score.bits())
+  scores = [0.1, -0.0, 0.1, -0.0, 0.1, 5e-324, 0.1, -7.0]
+  expect pets().reconcile(scores).map(score => score.bits()) == scores.map(score => score.bits())
   expect tree_of([none, 0]).reconcile([-0.0, 0.0])[1].bits() == 0
 }
 

@@ -2,7 +2,7 @@ import random
 import specificity { Allowance, Example, NoExamples, Rate, Report, calibrate }
 import /test/trees { tree_of }
 import ./worlds {
-  examples_of, hiding_at_random, random_labeled, random_tree, report_by_answering,
+  examples_of, hiding_at_random, lowest_threshold, random_labeled, random_tree, report_by_answering,
   telling_thresholds,
 }
 
@@ -25,7 +25,7 @@ test "each error that's allowed buys more specific answers" {
 test "if every mistake is allowed, nothing holds an answer back" {
   examples = guesses(wrong: [-0.6, 0.8], right: [0.5])
   expect calibrate(examples, each(Allowance.errors(2), :errors(3), :errors(1 << 56), :rate(1.0)))
-    == Report { threshold: -F64.infinity(), examples: 3, errors: 2, total_depth: 3 }
+    == Report { threshold: lowest_threshold, examples: 3, errors: 2, total_depth: 3 }
 }
 
 test "mistakes that tie are prevented together, and the report has the true count" {

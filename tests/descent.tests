@@ -1,14 +1,15 @@
 import random
-import specificity { Answer, Category, Threshold, Tree }
+import specificity { Answer, Threshold, Tree }
 import /test/trees { categories_of, tree_of }
-import ./worlds { Spread, animals, is_at_or_above, random_scores, random_tenths, random_tree }
+import ./worlds {
+  Spread, is_at_or_above, lowest_threshold, pets, random_scores, random_tenths, random_tree,
+  torn_between_terriers,
+}
 
-const torn_between_terriers: List<F64> = [1.0, 0.95, 0.05, 0.8, 0.15, 0.42, 0.38]
-
-fn name_at(threshold: Threshold) -> Text { animals().answer(torn_between_terriers, threshold).name }
+fn name_at(threshold: Threshold) -> Text { pets().answer(torn_between_terriers, threshold).name }
 
 test "a higher threshold gives a broader answer" {
-  expect name_at(0.4) == "norfolk"
+  expect name_at(0.4) == "Norfolk"
   expect name_at(0.5) == "terrier"
   expect name_at(0.9) == "dog"
   expect name_at(0.99) == "animal"
@@ -17,7 +18,7 @@ test "a higher threshold gives a broader answer" {
 test "a score that only equals the threshold doesn't clear it" { expect name_at(0.8) == "dog" }
 
 test "of two children that clear the threshold, the better is taken" {
-  expect name_at(0.1) == "norfolk" and name_at(-F64.infinity()) == "norfolk"
+  expect name_at(0.1) == "Norfolk" and name_at(lowest_threshold) == "Norfolk"
 }
 
 test "the root is the answer when nothing clears the threshold" {
@@ -27,7 +28,7 @@ test "the root is the answer when nothing clears the threshold" {
 }
 
 test "a tie between the best children stops at their parent" {
-  expect animals().answer([1.0, 0.9, 0.1, 0.9, 0.0, 0.45, 0.45], 0.1).name == "terrier"
+  expect pets().answer([1.0, 0.1, 0.9, 0.1, 0.9, 0.0, 0.45, 0.45], 0.1).name == "terrier"
   expect tree_of([none, 0, 0, 0]).answer([1.0, 0.2, 0.2, 0.6], 0.1).name == "3"
 }
 
@@ -36,12 +37,12 @@ test "children that are pooled with their parent tie" {
 }
 
 test "a confident child lifts a doubtful parent over the threshold" {
-  expect animals().answer([1.0, 0.5, 0.1, 0.25, 0.0, 1.5, 0.0], 0.6)
-    == Answer { name: "norfolk", position: 5, depth: 3, score: 0.75 }
+  expect pets().answer([1.0, 0.1, 0.5, 0.1, 0.25, 0.0, 1.5, 0.0], 0.6)
+    == Answer { name: "Norfolk", position: 6, depth: 3, score: 0.75 }
 }
 
 test "bad scores and a threshold that isn't a number are refused" {
-  expect animals().answer([1.0], 0.5) fails :wrong_count(7, 1)
+  expect pets().answer([1.0], 0.5) fails :wrong_count(8, 1)
   expect Threshold.of(F64.nan()) is none
 }
 
@@ -62,7 +63,7 @@ test "the order of the categories makes no difference" (seed: u64) {
   expect_same_when_shuffled(edit rng, tree, tenths, threshold)
   for spread in Spread.all {
     scores = random_scores(edit rng, tree, spread)
-    expect_same_when_shuffled(edit rng, tree, scores, -F64.infinity())
+    expect_same_when_shuffled(edit rng, tree, scores, lowest_threshold)
   }
 }
 

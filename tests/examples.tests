@@ -1,23 +1,20 @@
 import random
 import specificity { Report, Threshold, UnknownLabel, evaluate }
 import ./worlds {
-  animals, examples_of, hiding_at_random, random_labeled, random_tree, report_by_answering,
-  telling_thresholds,
+  examples_of, hiding_at_random, pets, random_labeled, random_tree, report_by_answering,
+  telling_thresholds, torn_between_terriers,
 }
 
-// The answer is norfolk under 0.42, terrier under 0.8, dog under 0.95, and animal from there up.
-const scores: List<F64> = [1.0, 0.95, 0.05, 0.8, 0.15, 0.42, 0.38]
-
 fn is_wrong(label: Str, threshold: Threshold) -> Bool {
-  animals().example(scores, label).is_wrong_at(threshold)
+  pets().example(torn_between_terriers, label).is_wrong_at(threshold)
 }
 
 test "the label and its ancestors are correct" {
-  expect not is_wrong("norfolk", each(0.1, 0.5, 0.9, 0.99))
+  expect not is_wrong("Norfolk", each(0.1, 0.5, 0.9, 0.99))
 }
 
 test "an answer is wrong until the threshold reaches its first step away from the label" {
-  expect is_wrong("norwich", 0.41) and not is_wrong("norwich", 0.42)
+  expect is_wrong("Norwich", 0.41) and not is_wrong("Norwich", 0.42)
   expect is_wrong("cat", 0.1) and is_wrong("cat", 0.94) and not is_wrong("cat", 0.95)
 }
 
@@ -27,15 +24,15 @@ test "an answer below the label is wrong" {
 }
 
 test "a report counts the errors and adds up the depths" {
-  examples = ["norfolk", "beagle", "cat"].map(label => animals().example(scores, label))
+  examples = ["Norfolk", "poodle", "cat"].map(label => pets().example(torn_between_terriers, label))
   expect evaluate(examples, 0.5)
     == Report { threshold: 0.5, examples: 3, errors: 2, total_depth: 6 }
   expect evaluate([], 0.5) == Report { threshold: 0.5, examples: 0, errors: 0, total_depth: 0 }
 }
 
 test "an example needs a known label and good scores" {
-  expect animals().example(scores, "pug") fails UnknownLabel { label: "pug" }
-  expect animals().example([1.0], "dog") fails specificity.ScoreError.wrong_count(7, 1)
+  expect pets().example(torn_between_terriers, "pug") fails UnknownLabel { label: "pug" }
+  expect pets().example([1.0], "dog") fails specificity.ScoreError.wrong_count(8, 1)
   expect "{UnknownLabel { label: "pug" }}" == `the label "pug" isn't in the tree`
 }
 

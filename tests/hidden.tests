@@ -1,10 +1,8 @@
 import random
 import specificity { Answer, Category, Filling, Report, Tree, TreeError, calibrate, evaluate }
 import /test/trees { hiding, tree_of }
-import ./partial_model { Pairs, pets, random_pairs }
-import ./worlds { hiding_at_random, random_tenths, random_tree }
-
-const lowest = -F64.infinity()
+import ./partial_model { Pairs, random_pairs }
+import ./worlds { hiding_at_random, lowest_threshold, pets, random_tenths, random_tree }
 
 // With nothing hidden, the answer is Norfolk under 0.375, terrier under 0.625 and dog under 0.75.
 const likely_norfolk: List<F64> = [1.0, 0.25, 0.75, 0.25, 0.625, 0.125, 0.375, 0.25]
@@ -58,15 +56,15 @@ test "a hidden category still takes part in the adjustment" {
 test "a hidden leaf still fills in its ancestors" {
   tree = hiding(pets(), ["Norfolk"])
   pairs: Pairs = [("Norfolk", 0.5), ("Norwich", 0.25)]
-  expect tree.answer_partial(pairs, :sum, lowest)
+  expect tree.answer_partial(pairs, :sum, lowest_threshold)
     == Answer { name: "terrier", position: 4, depth: 2, score: 0.75 }
-  expect tree.answer_partial(pairs, :highest, lowest)
+  expect tree.answer_partial(pairs, :highest, lowest_threshold)
     == Answer { name: "terrier", position: 4, depth: 2, score: 0.5 }
 }
 
 test "everything but the root can be hidden" {
   tree = hiding(pets(), ["cat", "dog", "tabby", "terrier", "poodle", "Norfolk", "Norwich"])
-  expect tree.answer(likely_norfolk, lowest).name == "animal"
+  expect tree.answer(likely_norfolk, lowest_threshold).name == "animal"
 }
 
 // The answer for this node, or for its nearest visible ancestor if it's hidden.
@@ -91,7 +89,7 @@ test "hiding changes no score, and moves only hidden answers" (seed: u64) {
   scores = random_tenths(edit rng, tree)
   adjusted = plain.reconcile(scores)
   expect tree.reconcile(scores) == adjusted
-  for threshold in [lowest] + adjusted {
+  for threshold in [lowest_threshold] + adjusted {
     expect tree.answer(scores, threshold) == fall_back(
       tree,
       adjusted.map(score => some(score)),
@@ -107,7 +105,7 @@ test "with pairs too, hiding moves only hidden answers" (seed: u64, filling: Fil
   pairs = random_pairs(edit rng, tree, random_tenths(edit rng, tree))
   filled = plain.reconcile_partial(pairs, filling)
   expect tree.reconcile_partial(pairs, filling) == filled
-  for threshold in [lowest] + filled.filter_map(score => score) {
+  for threshold in [lowest_threshold] + filled.filter_map(score => score) {
     expect tree.answer_partial(pairs, filling, threshold)
       == fall_back(tree, filled, plain.answer_partial(pairs, filling, threshold).position)
   }
@@ -134,7 +132,7 @@ test "a wrong turn into a hidden category is no error until it reaches a visible
     == Report { threshold: 0.375, examples: 1, errors: 0, total_depth: 1 }
   never_wrong = hiding(pets(), ["terrier", "Norfolk"]).example(likely_norfolk, "poodle")
   expect calibrate([never_wrong], :errors(0))
-    == Report { threshold: lowest, examples: 1, errors: 0, total_depth: 1 }
+    == Report { threshold: lowest_threshold, examples: 1, errors: 0, total_depth: 1 }
 }
 
 test "an example goes by the tree that made it, so it has to be made again after hiding" {

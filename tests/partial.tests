@@ -2,8 +2,8 @@
 
 import random
 import specificity { Filling, PairError }
-import ./partial_model { Pairs, leaves, pets, random_pairs, reconcile_slowly, scores_for }
-import ./worlds { Spread, random_tree }
+import ./partial_model { Pairs, leaves, random_pairs, reconcile_slowly, scores_for }
+import ./worlds { Spread, pets, random_tree }
 
 fn bits_of(scores: [F64?]) -> List<u64?> { scores.map(score => score?.bits()) }
 

@@ -1,9 +1,9 @@
 import random
 import specificity { Answer, Filling, PairError, Report, Tree, UnknownLabel, calibrate }
-import ./partial_model { Pairs, leaves, pets, random_pairs, reconcile_slowly }
-import ./worlds { hiding_at_random, is_at_or_above, random_tenths, random_tree }
-
-const lowest = -F64.infinity()
+import ./partial_model { Pairs, leaves, random_pairs, reconcile_slowly }
+import ./worlds {
+  hiding_at_random, is_at_or_above, lowest_threshold, pets, random_tenths, random_tree,
+}
 
 test "a higher threshold gives a broader answer" {
   expect [0.25, 0.5, 0.625, 0.75].map(limit => pets().answer_partial(leaves, :sum, limit).name)
@@ -23,16 +23,17 @@ test "an answer goes by the scores after adjusting and filling" {
 }
 
 test "a category with no score is never an answer, and beats no negative score" {
-  expect pets().answer_partial([("dog", 0.5)], each(Filling.all), lowest).name == "dog"
-  expect pets().answer_partial([("cat", 0.5)], each(Filling.all), lowest).name == "cat"
+  expect pets().answer_partial([("dog", 0.5)], each(Filling.all), lowest_threshold).name == "dog"
+  expect pets().answer_partial([("cat", 0.5)], each(Filling.all), lowest_threshold).name == "cat"
   negative: Pairs = [("poodle", -2.0), ("tabby", -3.0)]
-  expect pets().answer_partial(negative, :highest, lowest).name == "poodle"
+  expect pets().answer_partial(negative, :highest, lowest_threshold).name == "poodle"
   expect pets().answer_partial(negative, :highest, -2.0).name == "animal"
 }
 
 test "a category with no score makes no tie" {
-  expect pets().answer_partial([("poodle", 0.0)], :sum, lowest).name == "poodle"
-  expect pets().answer_partial([("poodle", -F64.max_value())], :highest, lowest).name == "poodle"
+  expect pets().answer_partial([("poodle", 0.0)], :sum, lowest_threshold).name == "poodle"
+  expect pets().answer_partial([("poodle", -F64.max_value())], :highest, lowest_threshold).name
+    == "poodle"
 }
 
 test "a tie that filling made stops an answer" {
@@ -53,7 +54,7 @@ test "examples of all three kinds are calibrated together" {
   expect calibrate(examples, :errors(1))
     == Report { threshold: 0.375, examples: 3, errors: 1, total_depth: 7 }
   expect calibrate(examples, :errors(2))
-    == Report { threshold: lowest, examples: 3, errors: 2, total_depth: 8 }
+    == Report { threshold: lowest_threshold, examples: 3, errors: 2, total_depth: 8 }
 }
 
 test "bad pairs and an unknown label are refused" {
@@ -64,9 +65,9 @@ test "bad pairs and an unknown label are refused" {
 }
 
 test "a log probability of negative infinity is refused, but its category can be left out" {
-  pairs: Pairs = [("Norfolk", -0.5), ("Norwich", -2.0), ("tabby", lowest)]
+  pairs: Pairs = [("Norfolk", -0.5), ("Norwich", -2.0), ("tabby", -F64.infinity())]
   expect pets().answer_partial(pairs, :highest, -1.0) fails :not_finite("tabby")
-  expect pets().answer_partial(pairs.filter(pair => pair.1 != lowest), :highest, -1.0)
+  expect pets().answer_partial(pairs.filter(pair => pair.1.is_finite()), :highest, -1.0)
     == Answer { name: "Norfolk", position: 6, depth: 3, score: -0.5 }
 }
 
@@ -90,8 +91,8 @@ test "answers and examples follow the model toward the root" (seed: u64, filling
   label = rng.below(tree.nodes.size)
   example = tree.example_partial(pairs, filling, tree.nodes[label].name)
   scores = reconcile_slowly(tree, pairs, filling)
-  var previous = descend_slowly(tree, scores, lowest, tree.root)
-  for threshold in [lowest] + scores.filter_map(score => score).sorted() {
+  var previous = descend_slowly(tree, scores, lowest_threshold, tree.root)
+  for threshold in [lowest_threshold] + scores.filter_map(score => score).sorted() {
     answer = tree.answer_partial(pairs, filling, threshold)
     expect answer.position == descend_slowly(tree, scores, threshold, tree.root)
     expect scores[answer.position] == answer.score

@@ -2,25 +2,12 @@
 
 import big { Integer }
 import random
-import specificity { Category, Filling, Tree }
+import specificity { Filling, Tree }
 import /test/optimum { exactly }
 import /test/trees { tree_of }
 import ./worlds { Spread, is_at_or_above, random_scores }
 
 pub type Pairs = List<(Text, F64)>
-
-pub fn pets() -> Tree {
-  Tree([
-    Category { name: "animal" },
-    Category { name: "cat", parent: "animal" },
-    Category { name: "dog", parent: "animal" },
-    Category { name: "tabby", parent: "cat" },
-    Category { name: "terrier", parent: "dog" },
-    Category { name: "poodle", parent: "dog" },
-    Category { name: "Norfolk", parent: "terrier" },
-    Category { name: "Norwich", parent: "terrier" },
-  ])
-}
 
 pub const leaves: Pairs = [
   ("Norfolk", 0.375),

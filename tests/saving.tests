@@ -3,8 +3,9 @@
 import json
 import random
 import specificity { Report, Threshold, calibrate, evaluate }
-import ./partial_model { pets }
-import ./worlds { examples_of, hiding_at_random, random_labeled, random_tree }
+import ./worlds {
+  examples_of, hiding_at_random, lowest_threshold, pets, random_labeled, random_tree,
+}
 
 fn saved_and_read(threshold: Threshold) -> Threshold {
   json.decode<Threshold>(json.encode(threshold))
@@ -25,8 +26,8 @@ test "a threshold keeps its allowance if it's saved or rounded up, but not if it
 
 test "a chosen threshold of negative infinity can be saved" {
   report = calibrate([pets().example_partial([("Norfolk", 0.5)], :sum, "Norfolk")], :errors(0))
-  expect report == Report { threshold: -F64.infinity(), examples: 1, errors: 0, total_depth: 3 }
-  expect saved_and_read(report.threshold) == -F64.infinity()
+  expect report == Report { threshold: lowest_threshold, examples: 1, errors: 0, total_depth: 3 }
+  expect saved_and_read(report.threshold) == lowest_threshold
 }
 
 test "any threshold is read back bit for bit" (seed: u64) {

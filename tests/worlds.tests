@@ -4,18 +4,24 @@ import random
 import specificity { Category, Example, Report, Threshold, Tree }
 import /test/trees { hiding, tree_of }
 
-// Scores for this tree come in the order animal, dog, cat, terrier, beagle, norfolk, norwich.
-pub fn animals() -> Tree {
+pub const lowest_threshold = -F64.infinity()
+
+pub fn pets() -> Tree {
   Tree([
     Category { name: "animal" },
-    Category { name: "dog", parent: "animal" },
     Category { name: "cat", parent: "animal" },
+    Category { name: "dog", parent: "animal" },
+    Category { name: "tabby", parent: "cat" },
     Category { name: "terrier", parent: "dog" },
-    Category { name: "beagle", parent: "dog" },
-    Category { name: "norfolk", parent: "terrier" },
-    Category { name: "norwich", parent: "terrier" },
+    Category { name: "poodle", parent: "dog" },
+    Category { name: "Norfolk", parent: "terrier" },
+    Category { name: "Norwich", parent: "terrier" },
   ])
 }
+
+// Scores for `pets`. The answer is Norfolk under 0.42, terrier under 0.8, dog under 0.95, and
+// animal from there up.
+pub const torn_between_terriers: List<F64> = [1.0, 0.05, 0.95, 0.05, 0.8, 0.15, 0.42, 0.38]
 
 // A tree of 1 to `max_size` nodes, from a chain to a bush, whose nodes are listed in any order.
 pub fn random_tree(edit rng: random.Rng, max_size: Int) -> Tree {
