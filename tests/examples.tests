@@ -36,6 +36,10 @@ test "an example needs a known label and good scores" {
   expect "{UnknownLabel { label: "pug" }}" == `the label "pug" isn't in the tree`
 }
 
+test "the label is checked before the scores" {
+  expect pets().example([1.0], "wolf") fails UnknownLabel { label: "wolf" }
+}
+
 test "a report agrees with the answers at every threshold" (seed: u64) {
   var rng = random.new(seed)
   var tree = random_tree(edit rng, 10)

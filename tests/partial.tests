@@ -77,6 +77,17 @@ test "bad pairs are refused, by name" {
   expect "{PairError.unknown_name("wolf")}" == `"wolf" has a score, but isn't in the tree`
 }
 
+test "a refusal is about the first bad pair, and about its name before its score" {
+  tree = pets()
+  expect tree.reconcile_partial([("wolf", -F64.infinity())], :sum) fails :unknown_name("wolf")
+  repeated: Pairs = [("dog", 0.5), ("dog", -F64.infinity())]
+  expect tree.reconcile_partial(repeated, :sum) fails :given_twice("dog")
+  expect tree.reconcile_partial([("dog", -1.0), ("wolf", 0.5)], :sum) fails :below_zero("dog")
+  expect "{PairError.given_twice("dog")}" == `"dog" has more than one score`
+  expect "{PairError.below_zero("dog")}"
+    == `the score for "dog" is below zero, so it can't go in a sum`
+}
+
 test "any pairs reconcile as the slow model says" (seed: u64, spread: Spread, filling: Filling) {
   var rng = random.new(seed)
   tree = random_tree(edit rng, 40)

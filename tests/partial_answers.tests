@@ -1,5 +1,8 @@
 import random
-import specificity { Answer, Filling, PairError, Report, Tree, UnknownLabel, calibrate }
+import specificity {
+  Answer, Category, Filling, PairError, Report, Tree, UnknownLabel, calibrate, evaluate,
+}
+import /test/trees { categories_of, grow_tree, hiding }
 import ./partial_model { Pairs, leaves, random_pairs, reconcile_slowly }
 import ./worlds {
   hiding_at_random, is_at_or_above, lowest_threshold, pets, random_tenths, random_tree,
@@ -40,6 +43,52 @@ test "a tie that filling made stops an answer" {
   pairs: Pairs = [("Norfolk", 0.1), ("Norwich", 0.2), ("poodle", 0.3), ("tabby", 0.6)]
   expect pets().answer_partial(pairs, :sum, 0.0)
     == Answer { name: "animal", position: 0, depth: 0, score: 1.2 }
+}
+
+test "scores and positions are in the tree's order, even if the root comes last" {
+  tree = Tree(categories_of(pets()).reversed())
+  pairs: Pairs = [("Norfolk", 0.375), ("Norwich", 0.25)]
+  expect tree.reconcile_partial(pairs, :sum) == [0.25, 0.375, none, 0.625, none, 0.625, none, 0.625]
+  expect tree.answer_partial(pairs, :sum, 0.5)
+    == Answer { name: "terrier", position: 3, depth: 2, score: 0.625 }
+  expect tree.answer_partial(pairs, :sum, 0.625)
+    == Answer { name: "animal", position: 7, depth: 0, score: 0.625 }
+}
+
+test "a tree of one category answers with it, and still needs its score" {
+  tree = Tree([Category { name: "only" }])
+  expect tree.answer_partial([("only", 0.5)], :sum, lowest_threshold)
+    == Answer { name: "only", position: 0, depth: 0, score: 0.5 }
+  expect calibrate([tree.example_partial([("only", 0.5)], :sum, "only")], :errors(0))
+    == Report { threshold: lowest_threshold, examples: 1, errors: 0, total_depth: 0 }
+  expect tree.reconcile([]) fails :wrong_count(1, 0)
+  expect "{specificity.ScoreError.wrong_count(1, 0)}"
+    == "expected 1 score, one for each category, but got 0"
+}
+
+test "a label may be far below every score, with hidden categories on the way" {
+  // This is a chain from 0 to 40, with 41 under 10.
+  plain = grow_tree(42, at => if at == 41 { 10 } else { at - 1 })
+  for (tree, depth) in [(plain, 10), (hiding(plain, ["9", "10"]), 8)] {
+    examples = [tree.example_partial([("10", 0.75), ("41", 0.5)], :sum, "40")]
+    expect calibrate(examples, :errors(0))
+      == Report { threshold: 0.5, examples: 1, errors: 0, total_depth: depth }
+    expect evaluate(examples, 0.25)
+      == Report { threshold: 0.25, examples: 1, errors: 1, total_depth: 11 }
+  }
+}
+
+test "log probabilities are calibrated to a threshold below zero" {
+  terriers: Pairs = [("terrier", -0.25), ("Norfolk", -0.5), ("Norwich", -2.0)]
+  examples = [
+    pets().example_partial(terriers, :highest, "Norwich"),
+    pets().example_partial([("poodle", -1.0), ("tabby", -3.0)], :highest, "tabby"),
+  ]
+
+  expect calibrate(examples, :errors(0))
+    == Report { threshold: -0.5, examples: 2, errors: 0, total_depth: 2 }
+  expect calibrate(examples, :errors(1))
+    == Report { threshold: -1.0, examples: 2, errors: 1, total_depth: 3 }
 }
 
 test "examples of all three kinds are calibrated together" {
