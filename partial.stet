@@ -1,26 +1,6 @@
-// Takes scores for only some of the categories, as pairs of a name and a score.
+// The calls that take scores for only some of the categories, as pairs of a name and a score.
 
 part of specificity
-
-// Each case with a text names the category that's at fault.
-pub type PairError =
-  | no_pairs
-  | unknown_name(Text)
-  | given_twice(Text)
-  | not_finite(Text)
-  | below_zero(Text)
-
-pub PairError is Shown {
-  fn text(self) -> Text {
-    match self {
-      :no_pairs => "at least one category needs a score"
-      :unknown_name(name) => "\"{name}\" has a score, but isn't in the tree"
-      :given_twice(name) => "\"{name}\" has more than one score"
-      :not_finite(name) => "the score for \"{name}\" isn't a finite number"
-      :below_zero(name) => "the score for \"{name}\" is below zero, so it can't go in a sum"
-    }
-  }
-}
 
 // Makes the smallest squared adjustment that leaves no given score above a given ancestor's, and
 // then fills in the other categories. The result is in the order of `nodes`, and has none for a
@@ -88,7 +68,7 @@ fn Tree.adjust_and_fill(self, pairs: [(Text, F64)], filling: Filling) -> List<F6
     }
   }
 
-  given = @given_scores(pairs, filling)
+  given = @check_pairs(pairs, filling)
   adjusted = @adjust(given)
   proof adjusted_scores_are_ceilings(self, given, adjusted)
   filled = match filling {
@@ -171,83 +151,8 @@ fn as_evidence(reconciled: [F64?]) -> List<F64> {
   reconciled.map(score => score else no_evidence)
 }
 
-// Checks the pairs, and puts their scores in the order of `nodes`.
-fn Tree.given_scores(self, pairs: [(Text, F64)], filling: Filling) -> List<F64?> fails PairError {
-  claim succeeds == @are_pairs(pairs, filling)
-  claim if fails error { @is_fault_of_pairs(error, pairs, filling) }
-  claim if succeeds { identical(result, @named_scores(pairs)) }
-  claim if succeeds {
-    are_partial_scores(@nodes, result) and any entry in result { entry is not none }
-  }
-
-  claim if succeeds and filling is :sum { none_below_zero(result) }
-
-  if pairs.is_empty() { fail :no_pairs }
-  var given = List<F64?>.filled(@nodes.size, none)
-  for at, (name, score) in pairs {
-    invariant every i in 0..at {
-      @position(pairs[i].0) is some(place) and identical(given[place], some(pairs[i].1))
-    }
-
-    invariant every place, entry in given {
-      entry is none or any i in 0..at { pairs[i].0 == @nodes[place].name }
-    }
-
-    node = @position(name) else fail :unknown_name(name)
-    if given[node] is not none { fail :given_twice(name) }
-    if not score.is_finite() { fail :not_finite(name) }
-    if filling is :sum and score < 0.0 { fail :below_zero(name) }
-    given[node] = score
-  }
-
-  given
-}
-
-// The score that the pairs give each node, if any.
-pub spec fn Tree.named_scores(self, pairs: [(Text, F64)]) -> [F64?] {
-  @nodes.map(node => score_named(pairs, node.name))
-}
-
-spec fn score_named(pairs: [(Text, F64)], name: Str) -> F64? {
-  pairs[try pairs.find_where(pair => pair.0 == name)].1
-}
-
 // The scores as a descent sees them.
 pub spec fn evidence(scores: [F64?]) -> [F64] { scores.map(score => score else no_evidence) }
-
-// Whether there are pairs, their names are known and differ, and their scores suit the filling.
-pub spec fn Tree.are_pairs(self, pairs: [(Text, F64)], filling: Filling) -> Bool {
-  pairs.size > 0 and every at in 0..pairs.size { @is_good_pair(pairs, at, filling) }
-}
-
-spec fn Tree.is_good_pair(self, pairs: [(Text, F64)], at: Int, filling: Filling) -> Bool {
-  require 0 <= at < pairs.size
-
-  (name, score) = pairs[at]
-  (any node in @nodes { node.name == name })
-    and (every earlier in 0..at { pairs[earlier].0 != name })
-    and -largest_score <= score <= largest_score
-    and (filling is :highest or score >= 0.0)
-}
-
-// Whether what the error says about the pairs is true.
-pub spec fn Tree.is_fault_of_pairs(
-  self,
-  error: PairError,
-  pairs: [(Text, F64)],
-  filling: Filling,
-) -> Bool {
-  match error {
-    :no_pairs => pairs.size == 0
-    :unknown_name(name) => (any pair in pairs { pair.0 == name })
-      and every node in @nodes { node.name != name }
-    :given_twice(name) => any at, pair in pairs {
-      pair.0 == name and any earlier in 0..at { pairs[earlier].0 == name }
-    }
-    :not_finite(name) => any pair in pairs { pair.0 == name and not pair.1.is_finite() }
-    :below_zero(name) => filling is :sum and any pair in pairs { pair.0 == name and pair.1 < 0.0 }
-  }
-}
 
 // Whether the scores keep the rules that `reconcile_partial` claims of its result.
 spec fn Tree.is_reconciled(self, given: [F64?], filling: Filling, scores: [F64?]) -> Bool {

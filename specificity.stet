@@ -11,7 +11,7 @@ import ./exact_mean { ExactMean }
 import ./floats { Finite, exact }
 
 part tree, shortcuts, adjustment, pools, descent, examples, calibration
-part partial, pruning, filling, hiding
+part partial, pairs, pruning, filling, hiding
 part proofs/cycles, proofs/pools, proofs/least_squares, proofs/left_alone
 part proofs/paths, proofs/rates, proofs/partial, proofs/filling, proofs/sums, proofs/hiding
 part proofs/pruning, proofs/spreading

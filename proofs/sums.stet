@@ -29,12 +29,6 @@ spec fn is_rounded_under(score: F64, cap: F64, total: Int) -> Bool {
   }
 }
 
-spec fn none_below_zero(scores: [F64?]) -> Bool {
-  every entry in scores {
-    if entry is some(score) { 0.0 <= score <= largest_score }
-  }
-}
-
 proof fn totals_move_up(tree: Tree, scores: [F64?], is_done: [Bool], at: Int) {
   require scores.size == tree.nodes.size, 0 <= at < scores.size, tree.is_done_from(at + 1, is_done)
   require none_below_zero(scores)
