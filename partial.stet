@@ -34,50 +34,11 @@ pub fn Tree.reconcile_partial(self, pairs: [(Text, F64)], filling: Filling) -> L
     }
   }
 
-  pruned = @pruned_to(pairs)
-  proof pruning_keeps_refusals(self, pruned, pairs, filling)
-  scores = pruned.tree.adjust_and_fill(pairs, filling)
+  (pruned, scores) = @prune_and_reconcile(pairs, filling)
   all = pruned.spread(self, scores)
-  proof named_scores_spread(self, pruned, pairs)
-  proof spreading_keeps_the_rules(
-    self,
-    pruned,
-    pruned.tree.named_scores(pairs),
-    named,
-    filling,
-    scores,
-    all,
-  )
+  proof spreading_keeps_the_rules(self, pruned, scores, all, pairs, filling)
   proof nothing_is_pruned(self, pruned, scores, all)
   all
-}
-
-// This visits every node, so call it on a tree that's been pruned.
-fn Tree.adjust_and_fill(self, pairs: [(Text, F64)], filling: Filling) -> List<F64?>
-    fails PairError {
-  spec named = @named_scores(pairs)
-
-  claim succeeds == @are_pairs(pairs, filling)
-  claim if fails error { @is_fault_of_pairs(error, pairs, filling) }
-  claim if succeeds { @is_reconciled(named, filling, result) }
-  claim if succeeds {
-    every whole: List<F64> {
-      if identical(named, whole.map(score => some(score))) {
-        identical(result, @reconcile(whole).map(score => some(score)))
-      }
-    }
-  }
-
-  given = @check_pairs(pairs, filling)
-  adjusted = @adjust(given)
-  proof adjusted_scores_are_ceilings(self, given, adjusted)
-  filled = match filling {
-    :highest => @fill_with_highest(given, adjusted)
-    :sum => @fill_with_sums(given, adjusted)
-  }
-
-  proof filling_keeps_the_adjustment(self, given, adjusted, filled)
-  filled
 }
 
 // Reconciles the pairs, and descends as `answer` does. It never takes a category with no score.
@@ -98,18 +59,10 @@ pub fn Tree.answer_partial(
       and result.score == score
   }
 
-  pruned = @pruned_to(pairs)
-  proof pruning_keeps_refusals(self, pruned, pairs, filling)
-  scores = pruned.tree.adjust_and_fill(pairs, filling)
+  (pruned, scores) = @prune_and_reconcile(pairs, filling)
   answer = pruned.tree.answer_from(as_evidence(scores), threshold)
-  proof pruning_keeps_the_answer(
-    self,
-    pruned,
-    scores,
-    pruned.spread(self, scores),
-    threshold,
-    answer.position,
-  )
+  spec all = pruned.spread(self, scores)
+  proof pruning_keeps_the_answer(self, pruned, scores, all, threshold, answer.position)
   Answer { ..answer, position: pruned.originals[answer.position] }
 }
 
@@ -126,23 +79,65 @@ pub fn Tree.example_partial(self, pairs: [(Text, F64)], filling: Filling, label:
   }
 
   truth = @position(label) else fail UnknownLabel { label }
-  pruned = @pruned_to(pairs)
-  proof pruning_keeps_refusals(self, pruned, pairs, filling)
-  scores = pruned.tree.adjust_and_fill(pairs, filling)
+  (pruned, scores) = @prune_and_reconcile(pairs, filling)
 
   // Only a node that was kept can be an answer, so the label's nearest such ancestor stands for it.
   nearest = @nearest_kept(pruned, truth)
   example = pruned.tree.example_from(as_evidence(scores), nearest)
-  proof pruning_keeps_the_example(
-    self,
-    pruned,
-    scores,
-    pruned.spread(self, scores),
-    example,
-    nearest,
-    truth,
-  )
+  spec all = pruned.spread(self, scores)
+  proof pruning_keeps_the_example(self, pruned, scores, all, example, nearest, truth)
   example
+}
+
+// Prunes the tree to the pairs, refuses them if they're at fault, and reconciles them there. The
+// scores are in the order of the pruned tree's nodes.
+fn Tree.prune_and_reconcile(self, pairs: [(Text, F64)], filling: Filling) -> (Pruned, List<F64?>)
+    fails PairError {
+  claim succeeds == @are_pairs(pairs, filling)
+  claim if fails error { @is_fault_of_pairs(error, pairs, filling) }
+  claim if succeeds and result is (pruned, scores) {
+    pruned.is_part_of(self)
+      and pruned.keeps_named(self, pairs)
+      and pruned.tree.is_reconciled(pruned.tree.named_scores(pairs), filling, scores)
+  }
+
+  claim if succeeds and result is (pruned, scores) {
+    every whole: List<F64> {
+      if identical(pruned.tree.named_scores(pairs), whole.map(score => some(score))) {
+        identical(scores, pruned.tree.reconcile(whole).map(score => some(score)))
+      }
+    }
+  }
+
+  pruned = @pruned_to(pairs)
+  proof pruning_keeps_refusals(self, pruned, pairs, filling)
+  given = pruned.tree.check_pairs(pairs, filling)
+  scores = pruned.tree.adjust_and_fill(given, filling)
+  (pruned, scores)
+}
+
+// Adjusts the given scores, and then fills in the others. This visits every node, so call it on a
+// tree that's been pruned.
+fn Tree.adjust_and_fill(self, given: [F64?], filling: Filling) -> List<F64?> {
+  proved require are_partial_scores(@nodes, given) and any entry in given { entry is not none }
+  proved require filling is :highest or none_below_zero(given)
+
+  claim @is_reconciled(given, filling, result)
+  claim every whole: List<F64> {
+    if identical(given, whole.map(score => some(score))) {
+      identical(result, @reconcile(whole).map(score => some(score)))
+    }
+  }
+
+  adjusted = @adjust(given)
+  proof adjusted_scores_are_ceilings(self, given, adjusted)
+  filled = match filling {
+    :highest => @fill_with_highest(given, adjusted)
+    :sum => @fill_with_sums(given, adjusted)
+  }
+
+  proof filling_keeps_the_adjustment(self, given, adjusted, filled)
+  filled
 }
 
 fn as_evidence(reconciled: [F64?]) -> List<F64> {

@@ -6,7 +6,7 @@ import ./tests/partial_model { Pairs, random_pairs, scores_for }
 import ./tests/worlds { Spread, hiding_at_random, random_tree }
 
 fn expect_pruning_changes_nothing(tree: Tree, pairs: Pairs, filling: Filling) {
-  scores = tree.adjust_and_fill(pairs, filling)
+  scores = tree.adjust_and_fill(tree.check_pairs(pairs, filling), filling)
   expect tree.reconcile_partial(pairs, filling).map(score => score?.bits())
     == scores.map(score => score?.bits())
 

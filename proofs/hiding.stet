@@ -126,9 +126,10 @@ proof fn reconciling_ignores_hiding(
   )
   prove identical(a.originals, b.originals)
   pruning_ignores_hiding(plain, tree, a, b)
-  if a.tree.adjust_and_fill(pairs, filling) returns scores
-      and b.tree.adjust_and_fill(pairs, filling) returns same {
-    filling_ignores_hiding(a.tree, b.tree, pairs, filling)
+  if a.tree.check_pairs(pairs, filling) returns given {
+    scores = a.tree.adjust_and_fill(given, filling)
+    same = b.tree.adjust_and_fill(given, filling)
+    filling_ignores_hiding(a.tree, b.tree, given, filling)
     prove identical(scores, same)
     spread_is_unique(plain, a, scores, a.spread(plain, scores), b.spread(tree, same))
   }
@@ -141,11 +142,10 @@ proof fn pruning_ignores_hiding(plain: Tree, tree: Tree, a: Pruned, b: Pruned) {
   claim identical(a.tree.nodes, b.tree.nodes)
 }
 
-proof fn filling_ignores_hiding(plain: Tree, tree: Tree, pairs: [(Text, F64)], filling: Filling) {
+proof fn filling_ignores_hiding(plain: Tree, tree: Tree, given: [F64?], filling: Filling) {
   require identical(plain.nodes, tree.nodes)
+  require are_partial_scores(tree.nodes, given), any entry in given { entry is not none }
+  require filling is :highest or none_below_zero(given)
 
-  claim if plain.adjust_and_fill(pairs, filling) returns before
-      and tree.adjust_and_fill(pairs, filling) returns after {
-    identical(before, after)
-  }
+  claim identical(plain.adjust_and_fill(given, filling), tree.adjust_and_fill(given, filling))
 }

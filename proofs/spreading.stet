@@ -12,19 +12,20 @@ proof fn named_scores_spread(whole: Tree, pruned: Pruned, pairs: [(Text, F64)]) 
 proof fn spreading_keeps_the_rules(
   whole: Tree,
   pruned: Pruned,
-  few_given: [F64?],
-  all_given: [F64?],
-  filling: Filling,
   few: [F64?],
   all: [F64?],
+  pairs: [(Text, F64)],
+  filling: Filling,
 ) {
-  require pruned.is_part_of(whole),
-    pruned.is_spread(whole, few_given, all_given),
-    pruned.is_spread(whole, few, all)
-  require pruned.tree.is_reconciled(few_given, filling, few)
+  spec few_given = pruned.tree.named_scores(pairs)
+  spec all_given = whole.named_scores(pairs)
+
+  require pruned.is_part_of(whole), pruned.keeps_named(whole, pairs)
+  require pruned.is_spread(whole, few, all), pruned.tree.is_reconciled(few_given, filling, few)
 
   claim whole.is_reconciled(all_given, filling, all)
 
+  named_scores_spread(whole, pruned, pairs)
   few_kept = only_given(few_given, evidence(few))
   all_kept = only_given(all_given, evidence(all))
   given_values_spread(whole, pruned, few_given, all_given, evidence(few), evidence(all))
