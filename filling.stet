@@ -6,32 +6,36 @@ part of specificity
 pub type Filling = highest | sum
 
 fn Tree.fill_with_highest(self, given: [F64?], adjusted: [F64]) -> List<F64?> {
-  spec kept = only_given(given, adjusted)
+  spec adjusted_given = only_given(given, adjusted)
 
   proved require given.size == @nodes.size and are_scores(@nodes, adjusted)
   proved require is_consistent(@nodes, adjusted)
 
-  claim @is_filled_in(kept, :highest, result)
+  claim @is_filled_in(adjusted_given, :highest, result)
   claim are_partial_scores(@nodes, result) and parents_score_no_less(@nodes, result)
 
   var filled = List<F64?>.filled(@nodes.size, none)
   spec var is_done = given.map(_ => false)
-  proof nothing_has_arrived(self, kept, is_done)
+  proof nothing_has_arrived(self, adjusted_given, is_done)
   for at, node in reverse @top_down {
     invariant @is_done_from(at, is_done) and are_partial_scores(@nodes, filled)
     invariant every i, entry in filled {
       is_highest(
         entry,
-        kept,
-        if is_done[i] { @sources(kept, i) } else { @arrivals(kept, is_done, i) },
+        adjusted_given,
+        if is_done[i] {
+          @sources(adjusted_given, i)
+        } else {
+          @arrivals(adjusted_given, is_done, i)
+        },
       )
     }
 
-    invariant every i, entry in kept {
+    invariant every i, entry in adjusted_given {
       if is_done[i] and entry is not none { identical(filled[i], entry) }
     }
 
-    proof sources_move_up(self, kept, is_done, at)
+    proof sources_move_up(self, adjusted_given, is_done, at)
     spec is_done = is_done.with_item_at(node, true)
     if given[node] is not none { filled[node] = adjusted[node] }
     score = filled[node] else continue
@@ -40,36 +44,38 @@ fn Tree.fill_with_highest(self, given: [F64?], adjusted: [F64]) -> List<F64?> {
     }
   }
 
-  proof highest_rises_toward_the_root(self, kept, adjusted, filled)
+  proof highest_rises_toward_the_root(self, adjusted_given, adjusted, filled)
   filled
 }
 
 // A parent is given its children's exact sums and not their scores, so nothing is rounded twice.
 fn Tree.fill_with_sums(self, given: [F64?], adjusted: [F64]) -> List<F64?> {
-  spec kept = only_given(given, adjusted)
+  spec adjusted_given = only_given(given, adjusted)
 
   proved require given.size == @nodes.size and are_scores(@nodes, adjusted)
   proved require is_consistent(@nodes, adjusted)
-  proved require every node, score in adjusted { score >= 0.0 and score == @ceiling(kept, node) }
+  proved require every node, score in adjusted {
+    score >= 0.0 and score == @ceiling(adjusted_given, node)
+  }
 
-  claim @is_filled_in(kept, :sum, result)
+  claim @is_filled_in(adjusted_given, :sum, result)
   claim are_partial_scores(@nodes, result) and parents_score_no_less(@nodes, result)
 
   var filled = List<F64?>.filled(@nodes.size, none)
   var sums = List<Integer?>.filled(@nodes.size, none)
   spec var is_done = given.map(_ => false)
-  proof nothing_has_arrived(self, kept, is_done)
+  proof nothing_has_arrived(self, adjusted_given, is_done)
   for at, node in reverse @top_down {
     invariant every i, sum in sums {
-      is_done[i] or is_total(sum, kept, @arrivals(kept, is_done, i))
+      is_done[i] or is_total(sum, adjusted_given, @arrivals(adjusted_given, is_done, i))
     }
 
     invariant every i, entry in filled {
-      if is_done[i] { @is_summed(kept, i, adjusted[i], entry) } else { entry is none }
+      if is_done[i] { @is_summed(adjusted_given, i, adjusted[i], entry) } else { entry is none }
     }
 
-    proof sources_move_up(self, kept, is_done, at)
-    proof totals_move_up(self, kept, is_done, at)
+    proof sources_move_up(self, adjusted_given, is_done, at)
+    proof totals_move_up(self, adjusted_given, is_done, at)
     spec is_done = is_done.with_item_at(node, true)
     if given[node] is not none { sums[node] = floats.to_units(adjusted[node]) }
     sum = sums[node].take() else continue
@@ -86,7 +92,7 @@ fn Tree.fill_with_sums(self, given: [F64?], adjusted: [F64]) -> List<F64?> {
     }
   }
 
-  proof sums_are_filled_in(self, kept, adjusted, filled)
+  proof sums_are_filled_in(self, adjusted_given, adjusted, filled)
   filled
 }
 

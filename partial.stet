@@ -151,13 +151,13 @@ pub spec fn evidence(scores: [F64?]) -> [F64] { scores.map(score => score else n
 
 // Whether the scores keep the rules that `reconcile_partial` claims of its result.
 spec fn Tree.is_reconciled(self, given: [F64?], filling: Filling, scores: [F64?]) -> Bool {
-  kept = only_given(given, evidence(scores))
+  adjusted_given = only_given(given, evidence(scores))
   are_partial_scores(@nodes, scores)
     and parents_score_no_less(@nodes, scores)
     and scores[@root] is not none
     and @is_smallest_partial_adjustment(given, evidence(scores))
-    and (not @are_in_agreement(given) or identical(kept, given))
-    and @is_filled_in(kept, filling, scores)
+    and (not @are_in_agreement(given) or identical(adjusted_given, given))
+    and @is_filled_in(adjusted_given, filling, scores)
 }
 
 // Whether the given nodes' values agree, and no other floats that do are nearer to their scores.

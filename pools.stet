@@ -69,10 +69,10 @@ fn merge_heaps(edit heap: Heap<Pool>, take other: Heap<Pool>) {
   }
 
   if other.size > heap.size { swap(edit heap, edit other) }
-  spec kept = heap.items()
-  spec moved = other.items()
+  spec larger = heap.items()
+  spec smaller = other.items()
   for at, pool in take other.into_list() {
-    invariant is_permutation(heap.items(), kept + moved[..at])
+    invariant is_permutation(heap.items(), larger + smaller[..at])
 
     heap.push(pool, is_higher)
   }

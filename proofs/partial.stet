@@ -19,18 +19,18 @@ proof fn a_whole_list_is_a_special_case(tree: Tree, scores: [F64], given: [F64?]
   }
 }
 
-proof fn part_of_consistent_scores_agrees(tree: Tree, scores: [F64], kept: [F64?]) {
+proof fn part_of_consistent_scores_agrees(tree: Tree, scores: [F64], given: [F64?]) {
   require are_scores(tree.nodes, scores),
     is_consistent(tree.nodes, scores),
-    kept.size == scores.size
-  require every at, entry in kept {
+    given.size == scores.size
+  require every at, entry in given {
     if entry is some(score) { score == scores[at] }
   }
 
-  claim tree.are_in_agreement(kept)
+  claim tree.are_in_agreement(given)
 
-  prove every upper in 0..kept.size {
-    every lower in 0..kept.size {
+  prove every upper in 0..given.size {
+    every lower in 0..given.size {
       if tree.covers(upper, lower) { scores[lower] <= scores[upper] }
     }
   } by {
@@ -193,13 +193,13 @@ proof fn nothing_in_agreement_is_nearer(tree: Tree, given: [F64?], adjusted: [F6
 
   claim squared_change(given, adjusted) <= squared_change(given, other)
 
-  kept = only_given(given, other)
-  whole = range_list(0, given.size).map(node => tree.ceiling(kept, node))
+  other_given = only_given(given, other)
+  whole = range_list(0, given.size).map(node => tree.ceiling(other_given, node))
   prove every at, node in tree.nodes {
     -largest_score <= whole[at] <= largest_score
       and if node.parent is some(parent) { whole[at] <= whole[parent] }
   } by {
-    ceilings_fall(tree, kept, at)
+    ceilings_fall(tree, other_given, at)
   }
 
   only_given_values_count(given, whole, other)

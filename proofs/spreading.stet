@@ -26,8 +26,8 @@ proof fn spreading_keeps_the_rules(
   claim whole.is_reconciled(all_given, filling, all)
 
   named_scores_spread(whole, pruned, pairs)
-  few_kept = only_given(few_given, evidence(few))
-  all_kept = only_given(all_given, evidence(all))
+  few_adjusted = only_given(few_given, evidence(few))
+  all_adjusted = only_given(all_given, evidence(all))
   given_values_spread(whole, pruned, few_given, all_given, evidence(few), evidence(all))
   spreading_keeps_the_order(whole, pruned, few, all)
   spreading_keeps_agreement(whole, pruned, few_given, all_given)
@@ -39,7 +39,7 @@ proof fn spreading_keeps_the_rules(
     evidence(few),
     evidence(all),
   )
-  spreading_keeps_the_filling(whole, pruned, few_kept, all_kept, filling, few, all)
+  spreading_keeps_the_filling(whole, pruned, few_adjusted, all_adjusted, filling, few, all)
 }
 
 proof fn spread_is_unique(whole: Tree, pruned: Pruned, few: [F64?], a: [F64?], b: [F64?]) {
