@@ -117,12 +117,6 @@ fn Tree.first_step_away(self, label: Size, end: Size) -> Size? {
   step
 }
 
-fn Tree.parent(self, node: Size) -> Size {
-  proved require node < @nodes.size and node != @root
-
-  @nodes[node].parent else never
-}
-
 // Returns the scores of `end` and its ancestors, leaving out the root's. An answer only gets past a
 // hidden node by reaching the next visible one, so a hidden node is given that one's score.
 fn Tree.scores_up_from(self, end: Size, scores: [F64]) -> List<F64> {

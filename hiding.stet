@@ -1,6 +1,18 @@
-// What hiding categories changes, and what it leaves alone.
+// Which categories are visible, what hiding others changes, and what it leaves alone.
 
 part of specificity
+
+// Whether the node isn't hidden, whatever its ancestors are. Only such a node can be an answer.
+pub spec fn Tree.is_visible(self, node: Int) -> Bool {
+  0 <= node < @nodes.size and not @hidden[node]
+}
+
+// Whether the upper node is the lower one if that's visible, or else its nearest visible ancestor.
+pub spec fn Tree.is_nearest_visible(self, upper: Int, lower: Int) -> Bool {
+  @is_visible(upper) and @covers(upper, lower) and every other in 0..@nodes.size {
+    if @is_visible(other) and @covers(other, lower) { @covers(other, upper) }
+  }
+}
 
 // Whether `after` is the same categories as `before`, with any number more of them hidden.
 pub spec fn hides_more(before: [Category], after: [Category]) -> Bool {

@@ -10,8 +10,9 @@ import big { Integer }
 import ./exact_mean { ExactMean }
 import ./floats { Finite, exact }
 
-part tree, shortcuts, adjustment, pools, descent, examples, calibration
-part partial, pairs, pruning, filling, hiding
-part proofs/cycles, proofs/pools, proofs/least_squares, proofs/left_alone
-part proofs/paths, proofs/rates, proofs/partial, proofs/filling, proofs/sums, proofs/hiding
-part proofs/pruning, proofs/spreading
+part tree, cycles, ancestry, shortcuts, hiding
+part adjustment, pools, descent, examples, calibration
+part partial, pairs, pruning, filling
+part proofs/cycles, proofs/ancestry, proofs/hiding
+part proofs/pools, proofs/least_squares, proofs/left_alone, proofs/paths, proofs/rates
+part proofs/partial, proofs/pruning, proofs/spreading, proofs/filling, proofs/sums

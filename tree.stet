@@ -167,58 +167,6 @@ fn parent_positions(categories: [Category], positions: Map<Text, Size>) -> List<
   parents
 }
 
-data Cycle { through: Size }
-
-// Climbs from each node to one whose depth is known, and fills in the depths on the way back down.
-// Each node is climbed through once, however deep the tree is.
-fn depths_below(root: Size, parents: [Size?]) -> List<Size> fails Cycle {
-  proved require root < parents.size and every at, parent in parents {
-    (parent is none) == (at == root) and if parent is some(above) { above < parents.size }
-  }
-
-  claim if fails Cycle { through } { is_own_ancestor(parents, through) }
-  claim if succeeds { result.size == parents.size and result[root] == 0 }
-  claim if succeeds {
-    every at, parent in parents {
-      if parent is some(above) { result[at] == result[above] + 1 }
-    }
-  }
-
-  var depths = List<Size?>.filled(parents.size, none), trail = List<Size>()
-  depths[root] = 0
-  for start in 0..parents.size {
-    invariant trail.is_empty() and known_depths_fit(depths, parents, root)
-    invariant are_counted(depths) and every earlier in 0..start { depths[earlier] is not none }
-
-    var node: Size = start
-    while depths[node] is none {
-      invariant node < parents.size and climbs_to(node, trail, parents)
-
-      invariant (trail.first() else node) == start
-
-      // A climb that's longer than the tree is large has been going around a cycle.
-      if trail.size >= parents.size {
-        proof long_climb_ends_on_cycle(parents, trail, node)
-        fail Cycle { through: node }
-      }
-
-      trail.push(node)
-      node = parents[node] else never
-    }
-
-    while trail.pop() is some(below) {
-      invariant node < parents.size and climbs_to(node, trail, parents)
-      invariant (trail.first() else node) == start and depths[node] is not none
-      invariant are_counted(depths) and every earlier in 0..start { depths[earlier] is not none }
-
-      depths[below] = 1 + (depths[node] else never)
-      node = below
-    }
-  }
-
-  depths.map(depth => depth else never)
-}
-
 fn by_depth(nodes: [Node]) -> List<Size> {
   claim is_top_down(result, nodes)
 
@@ -285,18 +233,6 @@ spec fn parents_of(categories: [Category]) -> [Size?] {
   categories.map(child => Size.of(try categories.find_where(other => child.parent == other.name)))
 }
 
-spec fn is_own_ancestor(parents: [Size?], node: Int) -> Bool {
-  0 <= node < parents.size
-    and any steps in 1..=parents.size { ancestor(parents, node, steps) == node }
-}
-
-// The node that's so many steps up, unless the climb runs out of parents.
-spec fn ancestor(parents: [Size?], node: Int, steps: Int) -> Int? {
-  if steps <= 0 { return node }
-  below = try ancestor(parents, node, steps - 1)
-  if 0 <= below < parents.size and parents[below] is some(parent) { Int(parent) } else { none }
-}
-
 spec fn is_tree(nodes: [Node], root: Int) -> Bool {
   0 <= root < nodes.size and every at, node in nodes {
     match node.parent {
@@ -318,63 +254,4 @@ spec fn is_top_down(order: [Size], nodes: [Node]) -> Bool {
         order[i] != order[j] and nodes[order[i]].depth <= nodes[order[j]].depth
       }
     }
-}
-
-spec fn climbs_to(end: Int, trail: [Size], parents: [Size?]) -> Bool {
-  every at, node in trail {
-    node < parents.size
-      and parents[node] is some(above)
-      and above == if at + 1 < trail.size { trail[at + 1] } else { end }
-  }
-}
-
-// Whether each known depth is less than the number that are known, which keeps them in range.
-spec fn are_counted(depths: [Size?]) -> Bool {
-  every known in depths {
-    if known is some(depth) { depth < depths.count(other => other is not none) }
-  }
-}
-
-spec fn known_depths_fit(depths: [Size?], parents: [Size?], root: Int) -> Bool {
-  depths.size == parents.size
-    and 0 <= root < depths.size
-    and depths[root] == 0
-    and every at, parent in parents {
-      if parent is some(above) and depths[at] is some(depth) {
-        above < depths.size and depths[above] is some(higher) and depth == higher + 1
-      }
-    }
-}
-
-// Whether the upper node is the lower one, or one of its ancestors.
-pub spec fn Tree.covers(self, upper: Int, lower: Int) -> Bool {
-  decreases @depth_of(lower)
-
-  0 <= lower < @nodes.size
-    and (upper == lower or (@nodes[lower].parent is some(parent) and @covers(upper, parent)))
-}
-
-pub spec fn Tree.is_child(self, child: Int, parent: Int) -> Bool {
-  0 <= child < @nodes.size and @nodes[child].parent is some(above) and above == parent
-}
-
-pub spec fn Tree.is_visible(self, node: Int) -> Bool {
-  0 <= node < @nodes.size and not @hidden[node]
-}
-
-// Whether the upper node is the lower one if that's visible, or else its nearest visible ancestor.
-pub spec fn Tree.is_nearest_visible(self, upper: Int, lower: Int) -> Bool {
-  @is_visible(upper) and @covers(upper, lower) and every other in 0..@nodes.size {
-    if @is_visible(other) and @covers(other, lower) { @covers(other, upper) }
-  }
-}
-
-spec fn Tree.depth_of(self, node: Int) -> Int {
-  if 0 <= node < @nodes.size { @nodes[node].depth } else { 0 }
-}
-
-spec fn Tree.height(self) -> Int {
-  claim every node in 0..@nodes.size { @depth_of(node) <= result }
-
-  if @top_down.last() is some(deepest) { @depth_of(deepest) } else { 0 }
 }

@@ -10,7 +10,7 @@ proof fn long_climb_ends_on_cycle(parents: [Size?], trail: [Size], end: Size) {
   claim is_own_ancestor(parents, end)
 
   if trail.find(end) is some(at) {
-    climb_passes_ancestors(parents, trail, end, at, trail.size - at)
+    climb_follows_the_trail(parents, trail, end, at, trail.size - at)
   } else {
     // Any repeat would have brought the climb back to its end, so the trail has every node.
     prove trail.all_distinct(node => Int(node))
@@ -18,34 +18,34 @@ proof fn long_climb_ends_on_cycle(parents: [Size?], trail: [Size], end: Size) {
   }
 }
 
-proof fn climb_passes_ancestors(parents: [Size?], trail: [Size], end: Size, at: Int, steps: Int) {
+proof fn climb_follows_the_trail(parents: [Size?], trail: [Size], end: Size, at: Int, steps: Int) {
   require climbs_to(end, trail, parents), 0 <= at < trail.size, 0 <= steps <= trail.size - at
   decreases steps
 
-  claim ancestor(parents, trail[at], steps) == Int(trail.get(at + steps) else end)
+  claim end_of_climb(parents, trail[at], steps) == Int(trail.get(at + steps) else end)
 
-  if steps > 0 { climb_passes_ancestors(parents, trail, end, at, steps - 1) }
+  if steps > 0 { climb_follows_the_trail(parents, trail, end, at, steps - 1) }
 }
 
 proof fn depths_rule_out_cycles(parents: [Size?], depths: [Size]) {
   require depths_fit(depths, parents)
 
   claim every node in 0..parents.size {
-    every steps in 1..=parents.size { ancestor(parents, node, steps) != node }
+    every steps in 1..=parents.size { end_of_climb(parents, node, steps) != node }
   } by {
-    ancestor_is_shallower(parents, depths, node, steps)
+    each_step_climbs_a_level(parents, depths, node, steps)
   }
 }
 
-proof fn ancestor_is_shallower(parents: [Size?], depths: [Size], node: Int, steps: Int) {
+proof fn each_step_climbs_a_level(parents: [Size?], depths: [Size], node: Int, steps: Int) {
   require depths_fit(depths, parents), 0 <= node < parents.size, steps >= 0
   decreases steps
 
-  claim if ancestor(parents, node, steps) is some(above) {
+  claim if end_of_climb(parents, node, steps) is some(above) {
     0 <= above < depths.size and depths[above] == depths[node] - steps
   }
 
-  if steps > 0 { ancestor_is_shallower(parents, depths, node, steps - 1) }
+  if steps > 0 { each_step_climbs_a_level(parents, depths, node, steps - 1) }
 }
 
 spec fn depths_fit(depths: [Size], parents: [Size?]) -> Bool {
