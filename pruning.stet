@@ -128,7 +128,7 @@ fn Tree.nearest_kept(self, pruned: Pruned, start: Size) -> Size {
 
     // A shortcut to a node that was kept might pass over a nearer one.
     far = @shortcuts[node]
-    proof an_ancestor_covers(self, far, node)
+    proof a_shortcut_covers(self, node)
     proof nothing_kept_is_skipped(self, pruned, far, node)
     node = if pruned.tree.position(@nodes[far].name) is none { far } else { @parent(node) }
   }

@@ -58,3 +58,17 @@ proof fn ancestors_are_in_line(tree: Tree, a: Int, b: Int, lower: Int) {
     ancestors_are_in_line(tree, a, b, parent)
   }
 }
+
+proof fn a_shortcut_covers(tree: Tree, node: Int) {
+  require 0 <= node < tree.nodes.size
+  decreases tree.depth_of(node)
+
+  claim tree.covers(tree.shortcuts[node], node)
+
+  if tree.nodes[node].parent is some(parent) {
+    near = tree.shortcuts[parent]
+    a_shortcut_covers(tree, parent)
+    a_shortcut_covers(tree, near)
+    covering_is_transitive(tree, tree.shortcuts[near], near, parent)
+  }
+}

@@ -2,17 +2,6 @@
 
 part of specificity
 
-proof fn an_ancestor_covers(tree: Tree, upper: Int, lower: Int) {
-  require is_ancestor(tree.nodes, upper, lower)
-  decreases tree.depth_of(lower)
-
-  claim tree.covers(upper, lower) and tree.depth_of(upper) < tree.depth_of(lower)
-
-  if tree.nodes[lower].parent is some(parent) and parent != upper {
-    an_ancestor_covers(tree, upper, parent)
-  }
-}
-
 proof fn ancestors_are_kept(whole: Tree, pruned: Pruned, upper: Int, at: Int) {
   require pruned.is_part_of(whole), 0 <= at < pruned.originals.size
   decreases pruned.tree.depth_of(at)
