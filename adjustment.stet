@@ -102,14 +102,13 @@ fn Tree.pool_levels(self, scores: [F64?]) -> List<F64> {
 
   claim if @are_in_agreement(scores) { identical(result, unpooled) }
 
-  spec was_consistent = @are_in_agreement(scores)
+  spec in_agreement = @are_in_agreement(scores)
   var levels = scores.map(score => score else largest_score)
   var pools_below = List.filled_by(scores.size, _ => Heap<Pool>())
   spec var progress = no_progress(scores)
   proof accounting_starts(@nodes, scores, levels, pools_below)
   for at, node in reverse @top_down {
-    invariant progress.is_done.size == @nodes.size
-      and every i, listed in @top_down { progress.is_done[listed] == (i >= at) }
+    invariant @is_done_from(at, progress.is_done)
     invariant accounts_for_distance(progress, @nodes, scores, levels, pools_below)
     invariant pools_below.sum(heap => nodes_in(heap)) <= @nodes.size - at
     invariant every heap in pools_below { is_ordered(heap) }
@@ -117,7 +116,7 @@ fn Tree.pool_levels(self, scores: [F64?]) -> List<F64> {
       if score is none { levels[i] == largest_score }
     }
 
-    invariant if was_consistent {
+    invariant if in_agreement {
       identical(levels, unpooled)
         and every i, heap in pools_below { none_above(heap, @ceiling(scores, i)) }
     }
@@ -180,6 +179,22 @@ pub spec fn is_consistent(nodes: [Node], scores: [F64]) -> Bool {
   }
 }
 
+// The most that a node may score, given its parent's score.
+spec fn cap_of(nodes: [Node], values: [F64], node: Int) -> F64 {
+  if 0 <= node < nodes.size and nodes[node].parent is some(parent) and parent < values.size {
+    values[parent]
+  } else {
+    F64.max_value()
+  }
+}
+
+// Whether the node's value is its level, or its cap if that's lower.
+spec fn is_capped(nodes: [Node], levels: [F64], values: [F64], node: Int) -> Bool {
+  cap = cap_of(nodes, values, node)
+  0 <= node < min(levels.size, values.size)
+    and values[node] == if levels[node] > cap { cap } else { levels[node] }
+}
+
 // Whether `adjusted` is consistent, and no other consistent floats are nearer to the scores.
 pub spec fn is_smallest_adjustment(nodes: [Node], scores: [F64], adjusted: [F64]) -> Bool {
   opaque
@@ -229,6 +244,19 @@ spec fn is_nearest_to_given(nodes: [Node], scores: [F64?], adjusted: [F64]) -> B
   every other: List<F64> {
     if are_scores(nodes, other) and is_consistent(nodes, other) {
       squared_change(scores, adjusted) <= squared_change(scores, other)
+    }
+  }
+}
+
+// Whether capping these levels gives the smallest adjustment.
+spec fn are_best_levels(nodes: [Node], scores: [F64?], levels: [F64]) -> Bool {
+  opaque
+
+  every values: List<F64> {
+    if are_scores(nodes, values)
+        and is_consistent(nodes, values)
+        and (every node in 0..nodes.size { is_capped(nodes, levels, values, node) }) {
+      is_nearest_to_given(nodes, scores, values)
     }
   }
 }

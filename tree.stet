@@ -255,3 +255,8 @@ spec fn is_top_down(order: [Size], nodes: [Node]) -> Bool {
       }
     }
 }
+
+// Whether just the nodes in `top_down[at..]` are done, as they are in a pass from the leaves up.
+spec fn Tree.is_done_from(self, at: Int, is_done: [Bool]) -> Bool {
+  is_done.size == @nodes.size and every i, listed in @top_down { is_done[listed] == (i >= at) }
+}

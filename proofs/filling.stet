@@ -3,10 +3,6 @@
 
 part of specificity
 
-spec fn Tree.is_done_from(self, at: Int, is_done: [Bool]) -> Bool {
-  is_done.size == @nodes.size and every i, listed in @top_down { is_done[listed] == (i >= at) }
-}
-
 spec fn Tree.arrivals(self, scores: [F64?], is_done: [Bool], node: Int) -> [Bool] {
   range_list(0, scores.size)
     .map(at => scores[at] is not none and @has_arrived(scores, is_done, at, node))

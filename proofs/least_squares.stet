@@ -35,33 +35,6 @@ spec fn Progress.after(self, nodes: [Node], node: Int, pools: [Pool]) -> Progres
   Progress { is_done: @is_done.with_item_at(node, true), constant: @constant + settled }
 }
 
-// The most that a node may score, given its parent's score.
-spec fn cap_of(nodes: [Node], values: [F64], node: Int) -> F64 {
-  if 0 <= node < nodes.size and nodes[node].parent is some(parent) and parent < values.size {
-    values[parent]
-  } else {
-    F64.max_value()
-  }
-}
-
-spec fn is_capped(nodes: [Node], levels: [F64], values: [F64], node: Int) -> Bool {
-  cap = cap_of(nodes, values, node)
-  0 <= node < min(levels.size, values.size)
-    and values[node] == if levels[node] > cap { cap } else { levels[node] }
-}
-
-spec fn are_best_levels(nodes: [Node], scores: [F64?], levels: [F64]) -> Bool {
-  opaque
-
-  every values: List<F64> {
-    if are_scores(nodes, values)
-        and is_consistent(nodes, values)
-        and (every node in 0..nodes.size { is_capped(nodes, levels, values, node) }) {
-      is_nearest_to_given(nodes, scores, values)
-    }
-  }
-}
-
 // What each node that's still to be pooled costs at these values, with the pools that hang from it.
 spec fn open_costs(is_done: [Bool], scores: [F64?], heaps: [Heap<Pool>], values: [F64]) -> [Int] {
   require is_done.size == scores.size, heaps.size == scores.size, values.size == scores.size

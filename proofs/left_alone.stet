@@ -56,27 +56,35 @@ proof fn nothing_moves_back(
 
   claim between[node] == adjusted[node]
 
-  prove squared_distance(scores, adjusted) <= squared_distance(scores, between)
-
-  list_between_is_nearer(scores, adjusted, between, node, scores.size)
+  given = scores.map(score => some(score))
+  a_whole_change_is_the_distance(scores, given)
+  prove squared_change(given, adjusted) <= squared_change(given, between)
+  change_between_is_smaller(given, adjusted, between, node, scores.size)
 }
 
-proof fn list_between_is_nearer(scores: [F64], far: [F64], near: [F64], node: Size, size: Int) {
-  require 0 <= size <= scores.size, far.size == scores.size, near.size == scores.size
-  require every at in 0..scores.size { is_between(near[at], scores[at], far[at]) }
+// Moving values toward the given scores makes the change no larger, and makes it smaller if `node`
+// was given and has moved. The sums are over the first `size` nodes.
+proof fn change_between_is_smaller(given: [F64?], far: [F64], near: [F64], node: Int, size: Int) {
+  require 0 <= size <= given.size, far.size == given.size, near.size == given.size
+  require every at, entry in given {
+    if entry is some(score) { is_between(near[at], score, far[at]) }
+  }
+
   decreases size
 
-  spec to_near = range_list(0, size)
-    .sum(at => (exact(scores[at]) - exact(near[at])) * (exact(scores[at]) - exact(near[at])))
-  spec to_far = range_list(0, size)
-    .sum(at => (exact(scores[at]) - exact(far[at])) * (exact(scores[at]) - exact(far[at])))
+  spec to_near = range_list(0, size).sum(at => squared_move(given[at], near[at]))
+  spec to_far = range_list(0, size).sum(at => squared_move(given[at], far[at]))
 
   claim to_near <= to_far
-  claim if node < size and near[node] != far[node] { to_near < to_far }
+  claim if 0 <= node < size and given[node] is not none and near[node] != far[node] {
+    to_near < to_far
+  }
 
   if size > 0 {
-    list_between_is_nearer(scores, far, near, node, size - 1)
-    score_between_is_nearer(scores[size - 1], far[size - 1], near[size - 1])
+    change_between_is_smaller(given, far, near, node, size - 1)
+    if given[size - 1] is some(score) {
+      score_between_is_nearer(score, far[size - 1], near[size - 1])
+    }
   }
 }
 

@@ -9,13 +9,20 @@ proof fn a_whole_list_is_a_special_case(tree: Tree, scores: [F64], given: [F64?]
   require is_nearest_to_given(tree.nodes, given, adjusted)
 
   claim is_smallest_adjustment(tree.nodes, scores, adjusted) by {
-    prove every other: List<F64> {
-      squared_distance(scores, other) == squared_change(given, other)
-    }
+    a_whole_change_is_the_distance(scores, given)
   }
 
   claim if is_consistent(tree.nodes, scores) { tree.are_in_agreement(given) } by {
     part_of_consistent_scores_agrees(tree, scores, given)
+  }
+}
+
+proof fn a_whole_change_is_the_distance(scores: [F64], given: [F64?]) {
+  require given.size == scores.size
+  require every at, score in scores { given[at] is some(same) and identical(same, score) }
+
+  claim every other: List<F64> {
+    squared_distance(scores, other) == squared_change(given, other)
   }
 }
 
@@ -133,30 +140,6 @@ proof fn nothing_consistent_is_nearer(tree: Tree, given: [F64?], adjusted: [F64]
   require are_scores(tree.nodes, other), is_consistent(tree.nodes, other)
 
   claim squared_change(given, adjusted) <= squared_change(given, other)
-}
-
-proof fn change_between_is_smaller(given: [F64?], far: [F64], near: [F64], node: Int, size: Int) {
-  require 0 <= size <= given.size, far.size == given.size, near.size == given.size
-  require every at, entry in given {
-    if entry is some(score) { is_between(near[at], score, far[at]) }
-  }
-
-  decreases size
-
-  spec to_near = range_list(0, size).sum(at => squared_move(given[at], near[at]))
-  spec to_far = range_list(0, size).sum(at => squared_move(given[at], far[at]))
-
-  claim to_near <= to_far
-  claim if 0 <= node < size and given[node] is not none and near[node] != far[node] {
-    to_near < to_far
-  }
-
-  if size > 0 {
-    change_between_is_smaller(given, far, near, node, size - 1)
-    if given[size - 1] is some(score) {
-      score_between_is_nearer(score, far[size - 1], near[size - 1])
-    }
-  }
 }
 
 proof fn filling_keeps_the_adjustment(tree: Tree, given: [F64?], adjusted: [F64], filled: [F64?]) {
