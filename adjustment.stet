@@ -8,6 +8,8 @@
 
 part of specificity
 
+const largest_score = F64.max_value()
+
 pub type ScoreError =
   | wrong_count(expected: Size, given: Size)
   | not_finite(Text)  // This names the category.
@@ -146,8 +148,6 @@ fn Tree.pool_levels(self, scores: [F64?]) -> List<F64> {
   levels
 }
 
-const largest_score = F64.max_value()
-
 // Whether there's one finite score for each node. It avoids `is_finite`, since a `proved require`
 // that calls ordinary code would keep an importer from proving `must not panic`.
 pub spec fn are_scores(nodes: [Node], scores: [F64]) -> Bool {
@@ -184,7 +184,7 @@ spec fn cap_of(nodes: [Node], values: [F64], node: Int) -> F64 {
   if 0 <= node < nodes.size and nodes[node].parent is some(parent) and parent < values.size {
     values[parent]
   } else {
-    F64.max_value()
+    largest_score
   }
 }
 

@@ -40,7 +40,7 @@ pub fn calibrate(examples: [Example], allowance: Allowance) -> Report fails NoEx
   // the ones to allow, and the threshold has to reach the highest of the rest.
   mistakes = examples.map(example => example.first_mistake).sorted()
   to_prevent = examples.size - allowance.max_errors(examples.size)
-  threshold = if to_prevent > 0 { mistakes[to_prevent - 1] } else { -F64.infinity() }
+  threshold = if to_prevent > 0 { mistakes[to_prevent - 1] } else { lowest_threshold }
   prove every other: Threshold {
     examples.count(example => example.is_wrong_at(other))
       == mistakes.count(mistake => mistake > other)

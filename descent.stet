@@ -2,8 +2,11 @@
 
 part of specificity
 
-// A score clears a threshold by being above it, so every score clears negative infinity.
+// A score clears a threshold by being above it.
 pub type Threshold = F64 where not it.is_nan()
+
+// Every real score clears this, so it gives the deepest answer.
+const lowest_threshold = -F64.infinity()
 
 // This stands for a category with no score. It clears no threshold, and ties with no real score.
 const no_evidence = -F64.infinity()

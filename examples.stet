@@ -8,9 +8,12 @@ pub type Example {
   // A score for each level from the deepest answer up to the root, leaving out the root's. An
   // answer is at least that deep just if the score clears the threshold.
   steps: List<F64>,
-  // The score of the first visible step away from the label, or negative infinity if there's none.
+  // The score of the first visible step away from the label, or `no_mistake` if there's none.
   first_mistake: Threshold,
 }
+
+// This clears no threshold, so an example with it is never wrong.
+const no_mistake = lowest_threshold
 
 pub data UnknownLabel { label: Text }
 
@@ -41,12 +44,12 @@ fn Tree.example_from(self, adjusted: [F64], truth: Size) -> Example {
 
   claim @is_example_of(result, adjusted, truth)
 
-  deepest = @descend(adjusted, -F64.infinity())
-  wrong_step = @first_step_away(truth, deepest)
+  deepest = @descend(adjusted, lowest_threshold)
+  wrong_step = @first_visible_step_away(truth, deepest)
   proof path_decides_every_threshold(self, adjusted, deepest, truth, wrong_step)
   first_mistake = match wrong_step {
     some(node) => adjusted[node]
-    none => -F64.infinity()
+    none => no_mistake
   }
 
   Example { steps: @scores_up_from(deepest, adjusted), first_mistake }
@@ -60,7 +63,8 @@ pub fn Example.depth_at(self, threshold: Threshold) -> Size {
   @steps.count(score => score > threshold)
 }
 
-// Reports on the answers that `Tree.answer` gives for the examples at this threshold.
+// Reports on the examples' answers at this threshold. Those are what `answer` or `answer_partial`
+// gives, on the tree that made each example.
 pub fn evaluate(examples: [Example], threshold: Threshold) -> Report {
   claim result.threshold == threshold and result.examples == examples.size
   claim result.errors == examples.count(example => example.is_wrong_at(threshold))
@@ -76,10 +80,10 @@ pub fn evaluate(examples: [Example], threshold: Threshold) -> Report {
 
 // Returns the first visible node on the way from the root to `end` that doesn't lead to `label`. It
 // climbs from both until they meet.
-fn Tree.first_step_away(self, label: Size, end: Size) -> Size? {
+fn Tree.first_visible_step_away(self, label: Size, end: Size) -> Size? {
   proved require label < @nodes.size and end < @nodes.size
 
-  claim @is_first_step_away(result, label, end)
+  claim @is_first_visible_step_away(result, label, end)
   claim terminates
 
   var from_label = label, from_end = end, step: Size? = none
@@ -88,11 +92,11 @@ fn Tree.first_step_away(self, label: Size, end: Size) -> Size? {
     invariant @covers(from_label, label) and @covers(from_end, end)
     invariant from_label == label or @nodes[from_label].depth >= @nodes[from_end].depth
     invariant if step is some(node) {
-      @is_step_away(node, label, end) and @depth_of(node) > @depth_of(from_end)
+      @is_visible_step_away(node, label, end) and @depth_of(node) > @depth_of(from_end)
     }
 
     invariant every other in 0..@nodes.size {
-      if @is_step_away(other, label, end) {
+      if @is_visible_step_away(other, label, end) {
         @covers(other, from_end) or (step is some(node) and @depth_of(node) <= @depth_of(other))
       }
     }
@@ -149,15 +153,16 @@ pub spec fn Tree.is_example_of(self, example: Example, scores: [F64], truth: Int
   }
 }
 
-spec fn Tree.is_first_step_away(self, step: Size?, label: Int, end: Int) -> Bool {
-  (if step is some(node) { @is_step_away(node, label, end) }) and every other in 0..@nodes.size {
-    if @is_step_away(other, label, end) {
-      step is some(node) and @depth_of(node) <= @depth_of(other)
+spec fn Tree.is_first_visible_step_away(self, step: Size?, label: Int, end: Int) -> Bool {
+  (if step is some(node) { @is_visible_step_away(node, label, end) })
+    and every other in 0..@nodes.size {
+      if @is_visible_step_away(other, label, end) {
+        step is some(node) and @depth_of(node) <= @depth_of(other)
+      }
     }
-  }
 }
 
-spec fn Tree.is_step_away(self, node: Int, label: Int, end: Int) -> Bool {
+spec fn Tree.is_visible_step_away(self, node: Int, label: Int, end: Int) -> Bool {
   @is_visible(node) and @covers(node, end) and not @covers(node, label)
 }
 

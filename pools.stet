@@ -19,7 +19,7 @@ fn start_pool(score: Finite, edit below: Heap<Pool>) -> Finite {
   claim if none_above(old below, score) { identical(result, score) and none_above(below, score) }
 
   spec given = below
-  spec var cap = F64.max_value()
+  spec var cap = largest_score
   var pool = Pool { level: score }
   while below.peek() is some(highest) and highest.level > pool.level {
     invariant is_ordered(below) and cap.is_finite() and pool.level <= cap and none_above(below, cap)

@@ -11,7 +11,7 @@ fn expect_pruning_changes_nothing(tree: Tree, pairs: Pairs, filling: Filling) {
     == scores.map(score => score?.bits())
 
   adjusted = as_evidence(scores)
-  for threshold in [no_evidence] + adjusted {
+  for threshold in [lowest_threshold] + adjusted {
     answer = tree.answer_partial(pairs, filling, threshold)
     expected = tree.answer_from(adjusted, threshold)
     expect answer == expected and answer.score.bits() == expected.score.bits()

@@ -1,4 +1,4 @@
-// The category tree, and how it's built from a list of names.
+// The category tree, and how it's built from a list of categories.
 
 part of specificity
 

@@ -31,7 +31,7 @@ spec fn node_cost(given: F64?, below: [Pool], value: Int) -> Int {
 spec fn Progress.after(self, nodes: [Node], node: Int, pools: [Pool]) -> Progress {
   require 0 <= node < nodes.size, @is_done.size == nodes.size
 
-  settled = if nodes[node].parent is none { cost_under(exact(F64.max_value()), pools) } else { 0 }
+  settled = if nodes[node].parent is none { cost_under(exact(largest_score), pools) } else { 0 }
   Progress { is_done: @is_done.with_item_at(node, true), constant: @constant + settled }
 }
 

@@ -124,7 +124,7 @@ proof fn ancestors_are_supported(
 // Consistent scores only rise toward the root, so a node that clears the threshold has ancestors
 // that do too.
 proof fn clearing_is_enough(tree: Tree, scores: [F64], threshold: F64, node: Int) {
-  require is_consistent(tree.nodes, scores), tree.is_supported(scores, -F64.infinity(), node)
+  require is_consistent(tree.nodes, scores), tree.is_supported(scores, lowest_threshold, node)
   decreases tree.depth_of(node)
 
   claim if scores[node] > threshold { tree.is_supported(scores, threshold, node) }
@@ -136,7 +136,7 @@ proof fn clearing_is_enough(tree: Tree, scores: [F64], threshold: F64, node: Int
 spec fn Tree.are_answers(self, scores: [F64], threshold: F64, answer: Int, deepest: Int) -> Bool {
   is_consistent(@nodes, scores)
     and @is_answer(scores, threshold, answer)
-    and @is_answer(scores, -F64.infinity(), deepest)
+    and @is_answer(scores, lowest_threshold, deepest)
     and @covers(answer, deepest)
 }
 
@@ -198,8 +198,8 @@ proof fn path_decides_every_threshold(
   label: Int,
   wrong_step: Size?,
 ) {
-  require is_consistent(tree.nodes, scores), tree.is_answer(scores, -F64.infinity(), deepest)
-  require 0 <= label < tree.nodes.size, tree.is_first_step_away(wrong_step, label, deepest)
+  require is_consistent(tree.nodes, scores), tree.is_answer(scores, lowest_threshold, deepest)
+  require 0 <= label < tree.nodes.size, tree.is_first_visible_step_away(wrong_step, label, deepest)
 
   claim every threshold: Threshold {
     every answer in 0..tree.nodes.size {
@@ -210,7 +210,7 @@ proof fn path_decides_every_threshold(
       }
     }
   } by {
-    support_survives_lowering(tree, scores, -F64.infinity(), threshold, answer)
+    support_survives_lowering(tree, scores, lowest_threshold, threshold, answer)
     steps_that_clear_end_at_answer(
       tree,
       scores,

@@ -9,6 +9,7 @@ import ./worlds { Spread, is_at_or_above, random_scores }
 
 pub type Pairs = List<(Text, F64)>
 
+// A score for each leaf of `pets`.
 pub const leaves: Pairs = [
   ("Norfolk", 0.375),
   ("Norwich", 0.25),
