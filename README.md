@@ -92,7 +92,7 @@ More examples make a miss smaller, but about half of the thresholds still go ove
 stay under a rate, ask for a lower one, and check the threshold with `evaluate` on examples that it
 wasn't chosen from.
 
-test/few_examples.stet is the simulation. Its classifier returns the best five of 64 leaves, in a
+test/simulated_error_rates.stet is the simulation. Its classifier returns the best five of 64 leaves, in a
 tree of 85 categories, and the rest are filled in by `:sum`.
 
 ## Saving a threshold
@@ -285,14 +285,14 @@ The proofs stop at these points.
   its allowance when it's rounded up.
 - That `max_errors` is quick, however many examples there are.
 - That the time for an answer or an example from pairs doesn't go by the other categories.
-  test/other_categories.stet compares it before and after adding nearly 200,000 of them, and
-  test/few_pairs.stet makes 50,000 calls at a time.
+  test/speed_ignores_unscored.stet compares it before and after adding nearly 200,000 of them, and
+  test/speed_in_bulk.stet makes 50,000 calls at a time.
 - That skipping those categories changes no bit of a result, even the sign of a zero. The proved
   rules hold all the same.
 - That the order of the categories doesn't change an answer.
 - That any other fault in the categories is reported before a hidden root.
 
-test/large.stet also checks, with no tolerance, that the built code's adjustment is the smallest on
+test/large_inputs.stet also checks, with no tolerance, that the built code's adjustment is the smallest on
 trees of 200,000 nodes. It gives those trees pairs too, for all their leaves and for every second
 category, with a limit of two seconds a call, and checks their answers with most levels hidden. The
 times above are measured by the scripts in test/, and aren't proved.

@@ -1,6 +1,7 @@
-// What the scripts in this folder share.
+// Constants and checks for the scripts in this folder, and for the tests in tests/.
 
 pub const large_tree = 200_000
+pub const lowest_threshold = -F64.infinity()
 
 pub data Mismatch { what: Text }
 

@@ -1,8 +1,9 @@
 import random
 import specificity { Allowance, Example, NoExamples, Rate, Report, calibrate }
+import /test/support { lowest_threshold }
 import /test/trees { tree_of }
 import ./worlds {
-  examples_of, hiding_at_random, lowest_threshold, random_labeled, random_tree, report_by_answering,
+  examples_of, hiding_at_random, random_labeled, random_tree, report_by_answering,
   telling_thresholds,
 }
 

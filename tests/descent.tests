@@ -1,9 +1,9 @@
 import random
 import specificity { Answer, Threshold, Tree }
+import /test/support { lowest_threshold }
 import /test/trees { categories_of, tree_of }
 import ./worlds {
-  Spread, is_at_or_above, lowest_threshold, pets, random_scores, random_tenths, random_tree,
-  torn_between_terriers,
+  Spread, is_at_or_above, pets, random_scores, random_tenths, random_tree, torn_between_terriers,
 }
 
 fn name_at(threshold: Threshold) -> Text { pets().answer(torn_between_terriers, threshold).name }

@@ -1,8 +1,9 @@
 import random
 import specificity { Answer, Category, Filling, Report, Tree, TreeError, calibrate, evaluate }
+import /test/support { lowest_threshold }
 import /test/trees { hiding, tree_of }
 import ./partial_model { Pairs, random_pairs }
-import ./worlds { hiding_at_random, lowest_threshold, pets, random_tenths, random_tree }
+import ./worlds { hiding_at_random, pets, random_tenths, random_tree }
 
 // With nothing hidden, the answer is Norfolk under 0.375, terrier under 0.625 and dog under 0.75.
 const likely_norfolk: List<F64> = [1.0, 0.25, 0.75, 0.25, 0.625, 0.125, 0.375, 0.25]

@@ -2,11 +2,10 @@ import random
 import specificity {
   Answer, Category, Filling, PairError, Report, Tree, UnknownLabel, calibrate, evaluate,
 }
+import /test/support { lowest_threshold }
 import /test/trees { categories_of, grow_tree, hiding }
 import ./partial_model { Pairs, leaves, random_pairs, reconcile_slowly }
-import ./worlds {
-  hiding_at_random, is_at_or_above, lowest_threshold, pets, random_tenths, random_tree,
-}
+import ./worlds { hiding_at_random, is_at_or_above, pets, random_tenths, random_tree }
 
 test "a higher threshold gives a broader answer" {
   expect [0.25, 0.5, 0.625, 0.75].map(limit => pets().answer_partial(leaves, :sum, limit).name)

@@ -3,9 +3,8 @@
 import json
 import random
 import specificity { Report, Threshold, calibrate, evaluate }
-import ./worlds {
-  examples_of, hiding_at_random, lowest_threshold, pets, random_labeled, random_tree,
-}
+import /test/support { lowest_threshold }
+import ./worlds { examples_of, hiding_at_random, pets, random_labeled, random_tree }
 
 fn saved_and_read(threshold: Threshold) -> Threshold {
   json.decode<Threshold>(json.encode(threshold))

@@ -4,8 +4,6 @@ import random
 import specificity { Category, Example, Report, Threshold, Tree }
 import /test/trees { hiding, tree_of }
 
-pub const lowest_threshold = -F64.infinity()
-
 pub fn pets() -> Tree {
   Tree([
     Category { name: "animal" },
