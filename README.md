@@ -5,8 +5,81 @@ Stet package takes a category tree and scores for all or some of its categories,
 agree across levels, and answers with the most specific label that they support. Given labeled
 examples, it also chooses how much evidence to ask for.
 
-## Using it
-Add it to your project with `stet add PATH_TO_THIS_FOLDER labels/specificity`.
+## Getting started
+Add the package to your project with `stet add PATH_TO_THIS_FOLDER labels/specificity`. Then build a
+tree of your categories, choose a threshold from labeled examples, and ask for answers at that
+threshold. This program does all three, with just one example.
+
+```stet
+import labels/specificity { Category, Tree, calibrate }
+
+fn main() {
+  tree = Tree([
+    Category { name: "animal" },
+    Category { name: "cat", parent: "animal" },
+    Category { name: "dog", parent: "animal" },
+    Category { name: "Norfolk terrier", parent: "dog" },
+    Category { name: "Norwich terrier", parent: "dog" },
+  ])
+
+  // The classifier scored just the terriers. Their ancestors get the sum, and cat gets no score.
+  pairs: List<(Text, F64)> = [("Norwich terrier", 0.375), ("Norfolk terrier", 0.5)]
+  scores = tree.reconcile_partial(pairs, :sum)
+  Console.print("{scores}")  // [some(0.875), none, some(0.875), some(0.5), some(0.375)]
+
+  // It was really a Norwich terrier. Choose a threshold that makes no error on that example.
+  report = calibrate([tree.example_partial(pairs, :sum, "Norwich terrier")], :errors(0))
+  answer = tree.answer_partial(pairs, :sum, report.threshold)
+  Console.print("{answer.name}, at {report.threshold}")  // dog, at 0.5
+}
+```
+
+demo/main.stet is a longer program. `stet build demo/main.stet -o tmp/demo` builds it.
+
+## The calls
+| Call | What it does |
+|-|-|
+| `Tree(categories)` | Builds a tree. |
+| `tree.nodes`, `tree.hidden` | Give each category's name, parent and depth, and whether it's hidden. |
+| `tree.root`, `tree.position(name)` | Give a category's place in those lists, and in a list of scores. |
+| `tree.reconcile_partial(pairs, filling)` | Adjusts the given scores, and fills in the rest. It returns an `F64?` for each category. |
+| `tree.reconcile(scores)` | Adjusts a whole list of scores. |
+| `tree.answer_partial(pairs, filling, threshold)`, `tree.answer(scores, threshold)` | Reconcile the scores, and return the answer's `name`, `position`, `depth` and reconciled `score`. |
+| `tree.example_partial(pairs, filling, label)`, `tree.example(scores, label)` | Make a labeled example. |
+| `calibrate(examples, allowance)` | Reports on the lowest threshold within `:errors(count)` or `:rate(share)`. It fails if there are no examples. |
+| `evaluate(examples, threshold)` | Reports the number of `errors`, and the `total_depth` of the answers, which is an i128. |
+| `allowance.max_errors(count)` | Returns how many errors an allowance permits among that many examples. |
+
+## Building a tree
+List your categories in any order. The tree keeps that order, and so does every list of scores.
+`Tree` fails with a `TreeError` unless the categories have distinct names and form one tree, whose
+root isn't [hidden](#hiding-a-category).
+
+## Giving scores
+Scores are any finite numbers, and needn't add up to anything. They may disagree, as when a terrier
+outscores dog. Reconciling them makes the smallest squared adjustment that leaves none of your
+scores above one that you gave to an ancestor.
+
+### For only some categories
+Most classifiers score only the leaves, or return only their best few labels. Give just those, as
+pairs of a name and a score in any order. Choose `:highest` to fill in the rest if they're separate
+confidences or log probabilities, or `:sum` if they're probabilities or votes.
+
+- **Only your scores are adjusted.** Filling in comes afterward, and doesn't change them.
+- **A category with nothing given at or below it** has `none` for its score. It's never an answer
+  and never makes a tie, but it can be a label.
+- **Any other that you left out** gets the highest, or the sum, of the adjusted scores of its
+  nearest given descendants: those with no given category between it and them.
+- **A sum** is exact, and then rounded once, with a tie going to the even float. It's cut down to
+  the adjusted score of the nearest given ancestor, or with no such ancestor, to the largest float.
+- **A refusal** is a `PairError`: `:no_pairs`, or `:unknown_name`, `:given_twice`, `:not_finite` or
+  `:below_zero` with the name. Only `:sum` refuses a score below zero.
+- **A log probability of negative infinity** is refused, in a pair or in a whole list. Leave such
+  categories out, and give the rest as pairs, filled by `:highest`.
+
+### For every category
+If your classifier scores every category, you can give a whole list instead. One of the wrong
+length, or with a NaN or an infinity, is refused with a `ScoreError`.
 
 ```stet
 import labels/specificity { Category, Tree, calibrate }
@@ -36,48 +109,36 @@ fn main() {
 }
 ```
 
-demo/main.stet is a longer program. `stet build demo/main.stet -o tmp/demo` builds it.
+Don't give the root, or any parent, 0 as a placeholder. It's adjusted like any other score, so it
+pulls its children down, and can make them tie. Use pairs, and leave it out.
 
-| Call | What it does |
-|-|-|
-| `Tree(categories)` | Builds a tree from categories in any order. It fails unless they have distinct names and form one tree, whose root isn't hidden. |
-| `tree.nodes`, `tree.root`, `tree.position(name)` | Give each category's name, parent and depth, and its place in a list of scores. |
-| `tree.reconcile(scores)` | Returns the scores after the smallest squared adjustment that leaves no child above its parent. |
-| `tree.answer(scores, threshold)` | Reconciles the scores, and returns the answer's `name`, `position`, `depth` and adjusted `score`. |
-| `tree.example(scores, label)` | Makes a labeled example, which lasts for one run and belongs to this tree. Keep its scores and label, to make it again. |
-| `evaluate(examples, threshold)` | Reports the number of `errors`, and the `total_depth` of the answers, which is an i128. |
-| `calibrate(examples, allowance)` | Reports on the lowest threshold within `:errors(count)` or `:rate(share)`. It fails if there are no examples. |
-| `allowance.max_errors(count)` | Returns how many errors an allowance permits among that many examples. |
+## Getting an answer
+An answer starts at the root, and moves to the best child for as long as that child's reconciled
+score is *above* the threshold. The root needn't clear the threshold. Any lead is enough, so 0.91 is
+chosen over 0.90. The answer stops if the best children tie, even if adjusting or filling made the
+tie.
 
-- **Scores** are any finite numbers, one for every category. They needn't add up to anything. A
-  list of the wrong length, or with a NaN or an infinity, is refused.
-- **A log probability of negative infinity** is refused too, in a list or in a pair. Leave such
-  categories out, and give the rest as pairs, filled by `:highest`, as in
-  [Scores for only some categories](#scores-for-only-some-categories).
-- **An answer** starts at the root, and moves to the best child for as long as that child's adjusted
-  score is *above* the threshold. Any lead is enough, so 0.91 is chosen over 0.90. It stops if the
-  best children tie, even if adjusting or filling made the tie. The root needn't clear the
-  threshold, but its score is adjusted like any other. So don't give it, or any parent, 0 as a
-  placeholder: that pulls its children down, and can make them tie. Leave it out instead, as in
-  [Scores for only some categories](#scores-for-only-some-categories). To keep a category from being
-  an answer, see [Hiding a category](#hiding-a-category).
+## Choosing a threshold
+Make an example from each input whose true label you know, and give them to `calibrate` with the
+errors that you'll allow. You can mix examples from pairs and from whole lists.
+
+- **An error** is an answer that's neither the label nor one of its ancestors, so one that's more
+  specific than the label is an error too.
+- **The chosen threshold** is the lowest that's within the allowance. It's negative infinity if even
+  the deepest answers are within it.
 - **Examples last for one run, and belong to the tree that made them.** Each holds just one path of
-  that tree, so it takes little memory, but it can't be saved. Keep your categories, and each
-  example's label and scores, or its label, pairs and filling. You need them to calibrate in a later
-  run, or after any change to the tree.
-- **An error** is an answer that's neither the label nor one of its ancestors.
-- **The chosen threshold** is negative infinity if even the deepest answers are within the
-  allowance. To keep it for a later run, see [Saving a threshold](#saving-a-threshold). The
-  allowance holds for the examples that you gave. With few of them, new inputs can do much worse, as
-  in [How many examples you need](#how-many-examples-you-need).
+  that tree, so it takes little memory, but it can't be saved. To calibrate in a later run, keep
+  your categories, and each example's label and scores, or its label, pairs and filling. After any
+  change to the tree, even to what's hidden, make your examples and choose the threshold again. An
+  old example can report an error that the new tree doesn't make, or miss one that it does.
 - **A threshold that's NaN, a rate outside 0 to 1, or a count of errors outside 0 to 2^56, panics.**
   Check one that comes from outside with `Threshold.of(number)`, `Rate.of(number)` or
   `Size.of(number)`, which return none for those.
 
-Reconciling n scores takes O(n log² n) time at worst. On a typical machine, that's about 0.2 ms for
-1,400 categories and 50 ms for 200,000.
+### How many examples you need
+The allowance holds for the examples that you gave, with no margin for new inputs. With few
+examples, new inputs can do much worse.
 
-## How many examples you need
 These figures come from a simulation, and not from a real classifier, so yours will differ. For each
 row, 1,000 thresholds were chosen with `:rate(0.05)`, each from its own examples, and then tried on
 100,000 new inputs.
@@ -92,8 +153,8 @@ More examples make a miss smaller, but about half of the thresholds still go ove
 stay under a rate, ask for a lower one, and check the threshold with `evaluate` on examples that it
 wasn't chosen from.
 
-test/simulated_error_rates.stet is the simulation. Its classifier returns the best five of 64 leaves, in a
-tree of 85 categories, and the rest are filled in by `:sum`.
+test/simulated_error_rates.stet is the simulation. Its classifier returns the best five of 64
+leaves, in a tree of 85 categories, and the rest are filled in by `:sum`.
 
 ## Saving a threshold
 Write a threshold with `json.encode`, and read it with `json.decode<Threshold>`. That gives back the
@@ -129,55 +190,6 @@ fn main() {
 - **Don't read one with `to_float`.** A chosen threshold can be negative infinity, which prints as
   `-Infinity`, and `to_float` refuses that.
 
-## Scores for only some categories
-If your classifier scores only the leaves, or returns only its best few labels, give just those, as
-pairs of a name and a score in any order. Choose `:highest` to fill in the rest if they're separate
-confidences or log probabilities, or `:sum` if they're probabilities or votes.
-
-```stet
-import labels/specificity { Category, Tree, calibrate }
-
-fn main() {
-  tree = Tree([
-    Category { name: "animal" },
-    Category { name: "cat", parent: "animal" },
-    Category { name: "dog", parent: "animal" },
-    Category { name: "Norfolk terrier", parent: "dog" },
-    Category { name: "Norwich terrier", parent: "dog" },
-  ])
-
-  pairs: List<(Text, F64)> = [("Norwich terrier", 0.375), ("Norfolk terrier", 0.5)]
-  scores = tree.reconcile_partial(pairs, :sum)
-  Console.print("{scores}")  // [some(0.875), none, some(0.875), some(0.5), some(0.375)]
-
-  report = calibrate([tree.example_partial(pairs, :sum, "Norwich terrier")], :errors(0))
-  answer = tree.answer_partial(pairs, :sum, report.threshold)
-  Console.print("{answer.name}, at {report.threshold}")  // dog, at 0.5
-}
-```
-
-| Call | What it does |
-|-|-|
-| `tree.reconcile_partial(pairs, filling)` | Adjusts the given scores, and fills in the rest. It returns an `F64?` for each category, in the tree's order. |
-| `tree.answer_partial(pairs, filling, threshold)` | Reconciles the pairs, and descends as `answer` does. |
-| `tree.example_partial(pairs, filling, label)` | Makes a labeled example, which can be mixed with this tree's others. |
-
-- **Only your scores are adjusted,** by the smallest squared adjustment that leaves none above that
-  of a given ancestor. Filling in comes afterward, and doesn't change them.
-- **A category with nothing given at or below it** has `none` for its score. It's never an answer
-  and never makes a tie, but it can be a label.
-- **Any other that you left out** gets the highest, or the sum, of the adjusted scores of its
-  nearest given descendants: those with no given category between it and them.
-- **A sum** is exact, and then rounded once, with a tie going to the even float. It's cut down to
-  the adjusted score of the nearest given ancestor, or with no such ancestor, to the largest float.
-- **A refusal** is a `PairError`: `:no_pairs`, or `:unknown_name`, `:given_twice`, `:not_finite` or
-  `:below_zero` with the name. Only `:sum` refuses a score below zero.
-
-The time for an answer or an example goes by the categories that you give and their ancestors,
-however many others there are. On 200,000 categories, that's under 0.01 ms for five pairs that are
-eight levels down, and about 100 ms for all the leaves. `reconcile_partial` returns an entry for
-every category, so its time goes by the size of the tree too.
-
 ## Hiding a category
 A category such as "placental mammal" can help to organize the scores, and still be no use as an
 answer. Mark it with `hidden: true`.
@@ -201,12 +213,8 @@ fn main() {
 }
 ```
 
-- **When you change what's hidden, make your examples and choose the threshold again.** An old
-  example still goes by the old tree, so it can report an error that the new tree doesn't make, or
-  miss one that it does.
 - **Any category but the root can be hidden,** even a leaf. That doesn't hide its descendants. A
   hidden root is refused with the `TreeError` `:hidden_root`, which has its name.
-- **`tree.hidden`** has a Bool for each category, in the tree's order.
 - **A hidden category** takes a score, is adjusted or filled in, and competes with its siblings like
   any other. The descent passes through it, and it can be an example's label.
 - **An answer that would be hidden** is its nearest visible ancestor instead, with that one's name,
@@ -214,56 +222,72 @@ fn main() {
 - **Reports and the chosen threshold** go by those answers. So a wrong turn into a hidden category
   is no error until the answer reaches a visible category below it.
 
+## How long it takes
+The time for an answer or an example from pairs goes by the categories that you give and their
+ancestors, however many others there are. On 200,000 categories and a typical machine, that's under
+0.01 ms for five pairs that are eight levels down, and about 100 ms for all the leaves.
+`reconcile_partial` returns an entry for every category, so its time goes by the size of the tree
+too.
+
+Reconciling a whole list of n scores takes O(n log² n) time at worst. That's about 0.2 ms for 1,400
+categories and 50 ms for 200,000.
+
 ## What's proved
-These hold for every input, on the floats themselves and with no tolerance.
+These hold for every input, on the floats themselves and with no tolerance. Unless a line says
+otherwise, it holds for whole lists and for pairs, with either filling, and whatever is hidden.
+
+**Every call**
 - Every call ends, and none panics, so your own program can use the package under `must not panic`
   and `must terminate`. But your code does panic if it passes a NaN threshold, or an allowance
   that's out of range.
+
+**Trees**
 - Categories are accepted if their names differ, there's one root and it isn't hidden, every parent
   is listed, and no category is its own ancestor. Any others are refused, for a reason that's true.
 - A tree that's accepted has the names, parents and hidden marks that were given, one root, and no
   cycle.
-- Any list with one finite score for each category is accepted, and no other is. When scores or a
-  label are refused, the reason is true.
-- After adjustment, no child outscores its parent.
-- The adjustment is the smallest: no consistent list of finite floats is nearer to the scores, by the
-  exact sum of squared differences.
-- If the scores were already consistent, they come back bit for bit. Where only some conflict, one
-  that conflicts with no ancestor or descendant keeps its value.
+
+**Accepting scores and labels**
+- Pairs are accepted if there's at least one, their names are known and differ, and their scores are
+  finite and, for a sum, not below zero.
+- A whole list is accepted if it has one finite score for each category.
+- A label is accepted if it's in the tree.
+- Any others are refused, for a reason that's true.
+
+**Reconciled scores**
+- Every category with a score is the root, or has a parent that scores at least as much.
+- Your scores get the smallest adjustment that leaves none above a given ancestor's. No other finite
+  floats that do so are nearer, by the exact sum of squared differences. Categories that pairs leave
+  out don't count toward that sum.
+- If your scores already agreed, they come back bit for bit.
+- In a whole list where only some scores conflict, one that conflicts with no ancestor or descendant
+  keeps its value.
+- A category that pairs leave out has no score if it has no given descendant. Otherwise it has the
+  highest of its nearest given descendants' adjusted scores, or their exact sum, rounded to a
+  nearest float and cut down to the nearest given ancestor's adjusted score, or the largest float.
+- Accepted pairs that name every category reconcile to what the whole list does, bit for bit.
+
+**Answers**
 - The answer is the deepest visible category that the evidence supports. A category is supported if
   each step from the root down to it clears the threshold and outscores its siblings.
+- An answer always has a score, and is never a hidden category.
 - Raising the threshold gives the same answer or one of its ancestors.
+
+**Reports and chosen thresholds**
 - A report's errors and depths are exact, with an ancestor counted as correct. They go by the
-  answers of the tree that made each example, so make your examples again if you change what's
-  hidden.
+  answers of the tree that made each example, even if you mix examples from pairs and whole lists.
 - On the examples that you gave, the chosen threshold makes no more errors than are allowed. No
   other threshold within the allowance is lower, or gives any example a deeper answer.
 - The share of errors that a rate allows is within that rate, and one more error wouldn't be. The
   share is worked out in floats. With up to four decimal places in the rate, and up to 4 billion
   examples, rounding never allows a share that's over the rate, or rules out one that's under it.
 
-With scores for only some categories, these hold for either filling.
-- Pairs are accepted if there's at least one, their names are known and differ, and their scores are
-  finite and, for a sum, not below zero. Any others are refused, for a reason that's true.
-- Your scores get the smallest adjustment that leaves none above a given ancestor's. The categories
-  that you left out don't count toward its size. If your scores already agreed, they come back bit
-  for bit.
-- Accepted pairs that name every category reconcile to what the whole list does, bit for bit.
-- A category that you left out has no score if it has no given descendant. Otherwise it has the
-  highest of its nearest given descendants' adjusted scores, or their exact sum, rounded to a
-  nearest float and cut down as described above.
-- Every category with a score is the root, or has a parent that scores at least as much.
-- An answer always has a score.
-- The rules above on the answer, raising the threshold, reports and the chosen threshold hold too,
-  even if you mix examples from pairs and from whole lists.
-
-All of those hold whichever categories are hidden. So do these, for whole lists and for pairs.
-- A hidden category is never an answer.
+**Hiding**
 - Hiding categories, or more of them, leaves every reconciled score the same, bit for bit. At the
   same threshold, it changes an answer only if that's now hidden, and then to its nearest visible
   ancestor.
 
-The proofs stop at these points.
+### Where the proofs stop
 - They assume the claims of Stet's standard library and of its big integers, and that some unproved
   library code works as its authors say.
 - A call can still run out of memory.
@@ -272,30 +296,29 @@ The proofs stop at these points.
   their IEEE 754 values.
 
 ## What's only tested
-- That each adjusted score is the optimum over the real numbers, rounded once, with a tie going to
-  the even float. It's compared, with no tolerance, with an exhaustive search on trees of up to 7
-  nodes, and with another exact method on trees of up to 200. Where several lists of floats are
-  equally near, the proof doesn't say which is returned.
-- That the scores in pairs are rounded as a whole list's are, that a sum halfway between two floats
-  goes to the even one, and that the order of accepted pairs makes no difference. They're compared,
-  with no tolerance, with a slow model on trees of up to 40 nodes.
-- That a rate allows a share that's exactly equal to it, as 0.29 does 29 errors in 100, in spite of
+- In a whole list, each adjusted score is the optimum over the real numbers, rounded once, with a
+  tie going to the even float. It's compared, with no tolerance, with an exhaustive search on trees
+  of up to 7 nodes, and with another exact method on trees of up to 200. Where several lists of
+  floats are equally near, the proof doesn't say which is returned.
+- The scores in pairs are rounded as a whole list's are, a sum halfway between two floats goes to
+  the even one, and the order of accepted pairs makes no difference. They're compared, with no
+  tolerance, with a slow model on trees of up to 40 nodes.
+- The calls on pairs skip the categories with no score at or below them, and that changes no bit of
+  a result, even the sign of a zero. The proved rules don't depend on this test.
+- The order of the categories doesn't change an answer.
+- Any other fault in the categories is reported before a hidden root.
+- A rate allows a share that's exactly equal to it, as 0.29 does 29 errors in 100, in spite of
   rounding.
-- That a threshold that's saved as JSON is read back bit for bit, and that a chosen one stays within
-  its allowance when it's rounded up.
-- That `max_errors` is quick, however many examples there are.
-- That the time for an answer or an example from pairs doesn't go by the other categories.
-  test/speed_ignores_unscored.stet compares it before and after adding nearly 200,000 of them, and
-  test/speed_in_bulk.stet makes 50,000 calls at a time.
-- That skipping those categories changes no bit of a result, even the sign of a zero. The proved
-  rules hold all the same.
-- That the order of the categories doesn't change an answer.
-- That any other fault in the categories is reported before a hidden root.
+- A threshold that's saved as JSON is read back bit for bit, and a chosen one stays within its
+  allowance when it's rounded up.
+- All times are measured, and none is proved. test/speed_ignores_unscored.stet times pairs before
+  and after adding nearly 200,000 other categories, and test/speed_in_bulk.stet makes 50,000 calls
+  at a time. A test checks that `max_errors` is quick, however many examples there are.
 
-test/large_inputs.stet also checks, with no tolerance, that the built code's adjustment is the smallest on
-trees of 200,000 nodes. It gives those trees pairs too, for all their leaves and for every second
-category, with a limit of two seconds a call, and checks their answers with most levels hidden. The
-times above are measured by the scripts in test/, and aren't proved.
+test/large_inputs.stet also checks, with no tolerance, that the built code's adjustment is the
+smallest on trees of 200,000 nodes. It gives those trees pairs too, for all their leaves and for
+every second category, with a limit of two seconds a call, and checks their answers with most levels
+hidden.
 
 `sh slow/as_a_dependency.sh` adds the package to a new program, and proves and runs this page's
 examples there. That takes about two minutes with an empty cache, so .ci/run leaves it out.

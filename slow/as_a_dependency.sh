@@ -22,14 +22,14 @@ run_example() {
   stet run > printed
 }
 
-run_example 'Using it'
+run_example 'Getting started'
+printf '[some(0.875), none, some(0.875), some(0.5), some(0.375)]\ndog, at 0.5\n' | diff - printed
+
+run_example 'Giving scores'
 printf '[1, 0.1, 0.7, 0.7, 0.2]\n0.6, with 0 errors\ndog\n' | diff - printed
 
 run_example 'Saving a threshold'
 printf '0.3333333333333333 reads back: true\n"-Infinity" reads back: true\n' | diff - printed
-
-run_example 'Scores for only some categories'
-printf '[some(0.875), none, some(0.875), some(0.5), some(0.375)]\ndog, at 0.5\n' | diff - printed
 
 run_example 'Hiding a category'
 printf '[false, true, false, false]\ndog\nanimal\n' | diff - printed
