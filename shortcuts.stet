@@ -12,8 +12,6 @@ fn shortcuts_of(nodes: [Node], root: Size, top_down: [Size]) -> List<Size> {
 
   var shortcuts = nodes.map(node => node.parent else root)
   for at, node in top_down {
-    invariant are_shortcuts(shortcuts, nodes)
-
     // No shortcut has been built on the one that's about to change.
     invariant every other, end in shortcuts {
       if at < top_down.size and nodes[other].depth > nodes[top_down[at]].depth {

@@ -58,7 +58,6 @@ proof fn nothing_moves_back(
 
   given = scores.map(score => some(score))
   a_whole_change_is_the_distance(scores, given)
-  prove squared_change(given, adjusted) <= squared_change(given, between)
   change_between_is_smaller(given, adjusted, between, node, scores.size)
 }
 
@@ -98,7 +97,6 @@ proof fn score_between_is_nearer(score: F64, far: F64, near: F64) {
   claim if near != far { to_near * to_near < to_far * to_far }
 
   floats.values_are_in_order(near, far)
-  floats.values_are_in_order(far, near)
 }
 
 spec fn is_between(middle: F64, a: F64, b: F64) -> Bool {

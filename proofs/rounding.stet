@@ -102,8 +102,9 @@ proof fn common_power_cancels(
   claim quotient * whole <= 2 * total < (quotient + 1) * whole
   claim if remainder == 0 { quotient * whole == 2 * total }
 
-  // The two fractions differ only by this factor.
   common = power(2, min(exponent + 1, scale))
+
+  // The two fractions differ only by that factor.
   prove 2 * total == top * common and whole == bottom * common
 }
 
@@ -145,7 +146,6 @@ proof fn nearest_at_its_scale_is_nearest(digits: Int, scale: Int, total: Int, co
     other_digits = other - other_scale * leading_one
     if other_scale >= scale {
       multiple = other_digits * power(2, other_scale - scale)
-      magnitude_of_parts(other_digits, other_scale)
       big.exponents_add(2, other_scale - scale, scale)
       prove count * magnitude(other) == multiple * gap
       no_multiple_is_nearer(digits, multiple, gap, total)

@@ -28,7 +28,6 @@ proof fn spreading_keeps_the_rules(
   named_scores_spread(whole, pruned, pairs)
   few_adjusted = only_given(few_given, evidence(few))
   all_adjusted = only_given(all_given, evidence(all))
-  given_values_spread(whole, pruned, few_given, all_given, evidence(few), evidence(all))
   spreading_keeps_the_order(whole, pruned, few, all)
   spreading_keeps_agreement(whole, pruned, few_given, all_given)
   spreading_keeps_the_least_change(
@@ -338,18 +337,6 @@ proof fn nothing_is_pruned(whole: Tree, pruned: Pruned, few: [F64?], all: [F64?]
   } by {
     prove every node in 0..all.size { node < few.size and pruned.originals[node] == node }
 
-    kept_in_place(pruned, all.size - 1)
     prove few.size == all.size by { prove pruned.originals[few.size - 1] < all.size }
   }
-}
-
-proof fn kept_in_place(pruned: Pruned, node: Int) {
-  require is_rising(pruned.originals),
-    node >= 0,
-    every earlier in 0..=node { pruned.keeps(earlier) }
-  decreases node
-
-  claim node < pruned.originals.size and pruned.originals[node] == node
-
-  if node > 0 { kept_in_place(pruned, node - 1) }
 }
